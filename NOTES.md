@@ -1,0 +1,15 @@
+# Notes
+
+## Open questions about the spec
+- **What makes two stable listings "the same collection"?** Stet's values have no identity. I took it to be the same site name and the same items in the same given order. So a collection that's listed in several places has to use one name in all of them.
+- **Among what is a fresh identifier unique?** I took the safer reading: among all the identifiers of a run, whichever site asked.
+- **Does "the failure" mean the very same wrong result?** I took it to be any result that differs from the conventional one, since a result that holds a whole list could otherwise never be narrowed to two items.
+
+## Rules that must always hold
+1. A listing has exactly the items that I gave it.
+2. A sort is sorted and has exactly my items, and a choice is one of the tied candidates.
+3. I never get the same fresh identifier twice in a run.
+4. A collection that I declared stable keeps one order within a run, while it's unchanged.
+5. With no variations, I get the conventional answers.
+6. The variations in a report reproduce the failure, with everything else conventional.
+7. A test that relies only on what's promised is never reported.
