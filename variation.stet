@@ -1,0 +1,9 @@
+// How an answer differs from the conventional one.
+
+// Two positions in a conventional answer, counted from 0, whose items trade places.
+pub data Swap { first: Size, second: Size } where first < second
+
+// The swaps to make, in order, in the answer to one call at a site. Each site counts its own calls,
+// from 1.
+pub data Variation { site: Text, call: Size, swaps: List<Swap> }
+  where call >= 1, not swaps.is_empty()
