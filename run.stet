@@ -23,15 +23,100 @@ pub fn variations_made(run: Run) -> List<Variation> { run.variations }
 pub fn Run.listing<T>(edit self, site: Str, take items: List<T>) -> List<T> {
   claim is_permutation(result, old items)
 
-  call = @count_call(site)
-  swaps = @plan.propose(site, call)
   var listed = take items
-  if swaps.all(swap => swap.second < listed.size) {
-    for swap in swaps { listed.swap(swap.first, swap.second) }
-    @record(site, call, swaps)
+  @reorder_ties(site, edit listed, (_, _) => true)
+  listed
+}
+
+// Sorts items in ascending order of a key, as an unstable sort might. By convention, items with
+// equal keys keep their order. A key that's NaN goes last, and equals no other.
+pub fn Run.sorted_by<T, K: Ordered>(
+  edit self,
+  site: Str,
+  take items: List<T>,
+  key: fn(T) -> K,
+) -> List<T> {
+  claim is_permutation(result, old items)
+  claim if (old items).all(item => key(item) == key(item)) { result.is_sorted_by(key) }
+
+  var sorted = take items
+  sorted.sort_by(key)
+  @reorder_ties(site, edit sorted, (a, b) => key(a) == key(b))
+  sorted
+}
+
+// Like `sorted_by`, but `before(a, b)` says whether a has to come before b. Compare with `<` or
+// `>`, and not `<=`, so that items can tie.
+pub fn Run.sorted_with<T>(
+  edit self,
+  site: Str,
+  take items: List<T>,
+  before: fn(T, T) -> Bool,
+) -> List<T> {
+  claim is_permutation(result, old items)
+  claim if is_strict_weak_order(old items, before) { result.sorted(before) }
+
+  var sorted = take items
+  sorted.sort_with(before)
+  @reorder_ties(site, edit sorted, (a, b) => not before(a, b) and not before(b, a))
+  sorted
+}
+
+// Picks one of several equally good candidates, or returns none if there are none. The conventional
+// pick is the first.
+pub fn Run.choose<T: Copy>(edit self, site: Str, candidates: [T]) -> T? {
+  claim (result is none) == candidates.is_empty()
+  claim if result is some(chosen) {
+    any candidate in candidates { identical(candidate, chosen) }
   }
 
-  listed
+  call = @count_call(site)
+  swaps = @plan.propose(site, call)
+  if swaps is [Swap { first: 0, second }] and second < candidates.size {
+    @record(site, call, swaps)
+    return candidates[second]
+  }
+
+  candidates.first()
+}
+
+// Picks one of the items that have the smallest key. The conventional pick is the first of them.
+pub fn Run.min_by<T: Copy, K: Ordered>(edit self, site: Str, items: [T], key: fn(T) -> K) -> T? {
+  @choose(site, tied_with(items.find_min_by(key), items, key))
+}
+
+// Picks one of the items that have the largest key. The conventional pick is the first of them.
+pub fn Run.max_by<T: Copy, K: Ordered>(edit self, site: Str, items: [T], key: fn(T) -> K) -> T? {
+  @choose(site, tied_with(items.find_max_by(key), items, key))
+}
+
+// Returns the item at a position, and those that have the same key.
+fn tied_with<T: Copy, K: Ordered>(position: Int?, items: [T], key: fn(T) -> K) -> List<T> {
+  best = items[position else return []]
+  best_key = key(best)
+
+  // A NaN doesn't even equal itself, so the filter would drop the best item too.
+  if best_key != key(best) { return [best] }
+  items.filter(item => key(item) == best_key)
+}
+
+// Makes the swaps that the plan proposes, unless one of them is between items that don't tie.
+inline fn Run.reorder_ties<T>(edit self, site: Str, edit items: [T], are_tied: fn(T, T) -> Bool) {
+  call = @count_call(site)
+  swaps = @plan.propose(site, call)
+  are_legal =
+    swaps.all(swap => swap.second < items.size and are_tied(items[swap.first], items[swap.second]))
+  if not are_legal { return }
+
+  for swap in swaps {
+    invariant every i in 0..items.size {
+      identical(items[i], (old items)[i]) or are_tied(items[i], (old items)[i])
+    }
+
+    items.swap(swap.first, swap.second)
+  }
+
+  @record(site, call, swaps)
 }
 
 fn Run.count_call(edit self, site: Str) -> Size {

@@ -1,0 +1,34 @@
+import shakeout { Run, UnusedVariation, replay }
+import ./helpers { trade }
+
+const words: List<Text> = ["pear", "fig", "plum", "yam", "apple"]
+
+fn by_size(edit run: Run) -> Text { run.sorted_by("size", words, word => word.size).join(" ") }
+
+fn longest_first(edit run: Run) -> Text {
+  run.sorted_with("size", words, (a, b) => a.size > b.size).join(" ")
+}
+
+test "a conventional sort is stable" {
+  expect replay([], by_size) == "fig yam pear plum apple"
+  expect replay([], longest_first) == "apple pear plum fig yam"
+}
+
+test "items that tie can trade places" {
+  expect replay([trade("size", 2, 3)], by_size) == "fig yam plum pear apple"
+  expect replay([trade("size", 3, 4)], longest_first) == "apple pear plum yam fig"
+}
+
+test "items that don't tie can't" {
+  expect replay([trade("size", 1, 2)], by_size) fails UnusedVariation { .. }
+  expect replay([trade("size", 0, 1)], longest_first) fails UnusedVariation { .. }
+}
+
+test "a key that's NaN goes last, and ties with nothing" {
+  keys = [0.0 / 0.0, 2.0, 1.0]
+  expect replay([], run => run.sorted_by("keys", [0, 1, 2], i => keys[i])) == [2, 1, 0]
+  expect replay(
+    [trade("keys", 1, 2)],
+    run => run.sorted_by("keys", [0, 1, 2], i => keys[i]),
+  ) fails UnusedVariation { .. }
+}
