@@ -1,5 +1,6 @@
 // This file is only here for its proofs. A generic function's claims are proved for the types and
-// closures that it's called with, so these functions call each one as a user would.
+// closures that it's called with, so these functions call each one as a user would. A law about
+// several calls is a function that makes them.
 import ./run { Run }
 
 pub data Player { name: Text, score: u32 }
@@ -48,4 +49,35 @@ pub fn winner(edit run: Run, site: Str, players: [Player]) -> Player? {
   }
 
   run.max_by(site, players, player => player.score)
+}
+
+pub type Kind = listing | sorted_by | sorted_with | choose | min_by | max_by | fresh_id
+
+// Any call that a test can make.
+pub data Call { kind: Kind, site: Text, players: List<Player> }
+
+inline fn make_call(edit run: Run, call: Call) {
+  match call.kind {
+    :listing => _ = list_players(edit run, call.site, call.players)
+    :sorted_by => _ = lowest_first(edit run, call.site, call.players)
+    :sorted_with => _ = highest_first(edit run, call.site, call.players)
+    :choose => _ = any_player(edit run, call.site, call.players)
+    :min_by => _ = loser(edit run, call.site, call.players)
+    :max_by => _ = winner(edit run, call.site, call.players)
+    :fresh_id => _ = run.fresh_id(call.site)
+  }
+}
+
+// Two identifiers from one run differ, whatever is asked between them.
+pub fn two_ids(edit run: Run, site: Str, between: [Call], later_site: Str) -> (Int, Int) {
+  claim result.0 != result.1
+
+  first = run.fresh_id(site)
+  for call in between {
+    invariant not run.is_unused(first)
+
+    make_call(edit run, call)
+  }
+
+  (first, run.fresh_id(later_site))
 }

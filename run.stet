@@ -1,5 +1,6 @@
 // The questions that a test can ask. Each answer starts as the conventional one, and then takes the
 // swaps that the plan proposes, if they keep it legal.
+import ./ids { Ids }
 import ./plan { Plan }
 import ./variation { Swap, Variation }
 
@@ -8,6 +9,7 @@ pub unique type Run {
   plan: Plan,
   call_counts: Map<Text, Size> = Map(),
   variations: List<Variation> = [],
+  ids: Ids = Ids.new(),
 }
 
 // Returns a run whose answers are all conventional, for calling your code without any varying.
@@ -99,6 +101,27 @@ fn tied_with<T: Copy, K: Ordered>(position: Int?, items: [T], key: fn(T) -> K) -
   if best_key != key(best) { return [best] }
   items.filter(item => key(item) == best_key)
 }
+
+// Returns a positive number that this run hasn't given out before, at any site. The conventional
+// ones are 1, 2, 3 and so on.
+pub fn Run.fresh_id(edit self, site: Str) -> Int {
+  claim result >= 1 and (old self).is_unused(result) and not @is_unused(result)
+  claim every id: Int {
+    if @is_unused(id) { (old self).is_unused(id) }
+  }
+
+  call = @count_call(site)
+  swaps = @plan.propose(site, call)
+  if swaps is [Swap { first: 0, second }] {
+    @record(site, call, swaps)
+    return @ids.issue(second)
+  }
+
+  @ids.issue(0)
+}
+
+// Whether `fresh_id` could still return this identifier.
+pub spec fn Run.is_unused(self, id: Int) -> Bool { @ids.is_unused(id) }
 
 // Makes the swaps that the plan proposes, unless one of them is between items that don't tie.
 inline fn Run.reorder_ties<T>(edit self, site: Str, edit items: [T], are_tied: fn(T, T) -> Bool) {
