@@ -11,6 +11,12 @@ pub fn list_players(edit run: Run, site: Str, players: [Player]) -> List<Player>
   run.listing(site, players)
 }
 
+pub fn list_stable(edit run: Run, site: Str, players: [Player]) -> List<Player> {
+  claim is_permutation(result, players)
+
+  run.stable_listing(site, players)
+}
+
 pub fn lowest_first(edit run: Run, site: Str, players: [Player]) -> List<Player> {
   claim is_permutation(result, players)
   claim every i in 1..result.size { result[i - 1].score <= result[i].score }
@@ -51,7 +57,15 @@ pub fn winner(edit run: Run, site: Str, players: [Player]) -> Player? {
   run.max_by(site, players, player => player.score)
 }
 
-pub type Kind = listing | sorted_by | sorted_with | choose | min_by | max_by | fresh_id
+pub type Kind =
+  | listing
+  | stable_listing
+  | sorted_by
+  | sorted_with
+  | choose
+  | min_by
+  | max_by
+  | fresh_id
 
 // Any call that a test can make.
 pub data Call { kind: Kind, site: Text, players: List<Player> }
@@ -59,6 +73,7 @@ pub data Call { kind: Kind, site: Text, players: List<Player> }
 inline fn make_call(edit run: Run, call: Call) {
   match call.kind {
     :listing => _ = list_players(edit run, call.site, call.players)
+    :stable_listing => _ = list_stable(edit run, call.site, call.players)
     :sorted_by => _ = lowest_first(edit run, call.site, call.players)
     :sorted_with => _ = highest_first(edit run, call.site, call.players)
     :choose => _ = any_player(edit run, call.site, call.players)
@@ -80,4 +95,19 @@ pub fn two_ids(edit run: Run, site: Str, between: [Call], later_site: Str) -> (I
   }
 
   (first, run.fresh_id(later_site))
+}
+
+// An unchanged collection is listed in one order, whatever is asked between the two listings.
+pub fn list_twice(edit run: Run, site: Str, players: [Player], between: [Call]) -> Bool {
+  claim result
+
+  first = run.stable_listing(site, players)
+  spec after_first = run
+  for call in between {
+    invariant run.keeps_orders_of(after_first)
+
+    make_call(edit run, call)
+  }
+
+  run.stable_listing(site, players) == first
 }

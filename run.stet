@@ -2,7 +2,7 @@
 // swaps that the plan proposes, if they keep it legal.
 import ./ids { Ids }
 import ./plan { Plan }
-import ./variation { Swap, Variation }
+import ./variation { Swap, Variation, with_swaps }
 
 // One run of a test. It can't be copied, since two copies would each count the same calls.
 pub unique type Run {
@@ -10,7 +10,12 @@ pub unique type Run {
   call_counts: Map<Text, Size> = Map(),
   variations: List<Variation> = [],
   ids: Ids = Ids.new(),
+  stable_orders: Map<Collection, List<Swap>> = Map(),
 }
+
+// A collection that was declared stable. Its items are kept as text, since their type differs from
+// site to site. If different items print alike, their collections share an order, which is legal.
+type Collection { site: Text, items: List<Text> }
 
 // Returns a run whose answers are all conventional, for calling your code without any varying.
 pub fn Run.conventional() -> Run { start(Plan.following([])) }
@@ -28,6 +33,26 @@ pub fn Run.listing<T>(edit self, site: Str, take items: List<T>) -> List<T> {
   var listed = take items
   @reorder_ties(site, edit listed, (_, _) => true)
   listed
+}
+
+// Like `listing`, for a collection whose contract promises one order while it's unchanged. The site
+// names the collection, so use the same one wherever it's listed.
+pub fn Run.stable_listing<T: Shown>(edit self, site: Str, take items: List<T>) -> List<T> {
+  claim is_permutation(result, old items)
+
+  collection = Collection { site, items: items.map(item => "{item}") }
+  if @stable_orders.has(collection) {
+    _ = @count_call(site)
+  } else {
+    @stable_orders[collection] = @ask(site, swaps => swaps.all(swap => swap.second < items.size))
+  }
+
+  with_swaps(items, @stable_orders[collection])
+}
+
+// Whether each stable collection that an earlier state of the run had listed still has that order.
+pub spec fn Run.keeps_orders_of(self, earlier: Run) -> Bool {
+  every collection, swaps in earlier.stable_orders { @stable_orders.get(collection) == swaps }
 }
 
 // Sorts items in ascending order of a key, as an unstable sort might. By convention, items with
@@ -72,14 +97,8 @@ pub fn Run.choose<T: Copy>(edit self, site: Str, candidates: [T]) -> T? {
     any candidate in candidates { identical(candidate, chosen) }
   }
 
-  call = @count_call(site)
-  swaps = @plan.propose(site, call)
-  if swaps is [Swap { first: 0, second }] and second < candidates.size {
-    @record(site, call, swaps)
-    return candidates[second]
-  }
-
-  candidates.first()
+  swaps = @ask(site, swaps => swaps is [Swap { first: 0, second }] and second < candidates.size)
+  candidates.get(moved_to_front(swaps))
 }
 
 // Picks one of the items that have the smallest key. The conventional pick is the first of them.
@@ -110,14 +129,8 @@ pub fn Run.fresh_id(edit self, site: Str) -> Int {
     if @is_unused(id) { (old self).is_unused(id) }
   }
 
-  call = @count_call(site)
-  swaps = @plan.propose(site, call)
-  if swaps is [Swap { first: 0, second }] {
-    @record(site, call, swaps)
-    return @ids.issue(second)
-  }
-
-  @ids.issue(0)
+  swaps = @ask(site, swaps => swaps is [Swap { first: 0, .. }])
+  @ids.issue(moved_to_front(swaps))
 }
 
 // Whether `fresh_id` could still return this identifier.
@@ -125,11 +138,9 @@ pub spec fn Run.is_unused(self, id: Int) -> Bool { @ids.is_unused(id) }
 
 // Makes the swaps that the plan proposes, unless one of them is between items that don't tie.
 inline fn Run.reorder_ties<T>(edit self, site: Str, edit items: [T], are_tied: fn(T, T) -> Bool) {
-  call = @count_call(site)
-  swaps = @plan.propose(site, call)
-  are_legal =
-    swaps.all(swap => swap.second < items.size and are_tied(items[swap.first], items[swap.second]))
-  if not are_legal { return }
+  swaps = @ask(site, swaps => swaps.all(swap => {
+    swap.second < items.size and are_tied(items[swap.first], items[swap.second])
+  }))
 
   for swap in swaps {
     invariant every i in 0..items.size {
@@ -138,8 +149,16 @@ inline fn Run.reorder_ties<T>(edit self, site: Str, edit items: [T], are_tied: f
 
     items.swap(swap.first, swap.second)
   }
+}
 
-  @record(site, call, swaps)
+// Counts a call, and returns the swaps to make in its answer. These are all that the plan proposes,
+// or none if those would make the answer illegal.
+inline fn Run.ask(edit self, site: Str, are_legal: fn([Swap]) -> Bool) -> List<Swap> {
+  call = @count_call(site)
+  swaps = @plan.propose(site, call)
+  if swaps.is_empty() or not are_legal(swaps) { return [] }
+  @variations.push(Variation { site, call, swaps })
+  swaps
 }
 
 fn Run.count_call(edit self, site: Str) -> Size {
@@ -148,6 +167,7 @@ fn Run.count_call(edit self, site: Str) -> Size {
   count
 }
 
-fn Run.record(edit self, site: Str, call: Size, take swaps: List<Swap>) {
-  if not swaps.is_empty() { @variations.push(Variation { site, call, swaps }) }
+// For an answer that's only the first item of a list, returns the position that it comes from.
+fn moved_to_front(swaps: [Swap]) -> Size {
+  if swaps is [swap] { swap.second } else { 0 }
 }

@@ -7,3 +7,11 @@ pub data Swap { first: Size, second: Size } where first < second
 // from 1.
 pub data Variation { site: Text, call: Size, swaps: List<Swap> }
   where call >= 1, not swaps.is_empty()
+
+pub fn with_swaps<T>(take items: List<T>, swaps: [Swap]) -> List<T> {
+  claim is_permutation(result, old items)
+
+  var swapped = take items
+  for swap in swaps { swapped.swap(swap.first, swap.second) }
+  swapped
+}
