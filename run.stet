@@ -1,7 +1,7 @@
 // The questions that a test can ask. Each answer starts as the conventional one, and then takes the
 // swaps that the plan proposes, if they keep it legal.
 import ./ids { Ids }
-import ./plan { Plan }
+import ./plan { Plan, Question, follow }
 import ./variation { Swap, Variation, with_swaps }
 
 // One run of a test. It can't be copied, since two copies would each count the same calls.
@@ -18,7 +18,7 @@ pub unique type Run {
 type Collection { site: Text, items: List<Text> }
 
 // Returns a run whose answers are all conventional, for calling your code without any varying.
-pub fn Run.conventional() -> Run { start(Plan.following([])) }
+pub fn Run.conventional() -> Run { start(follow([])) }
 
 pub fn start(take plan: Plan) -> Run { Run { plan } }
 
@@ -44,7 +44,8 @@ pub fn Run.stable_listing<T: Shown>(edit self, site: Str, take items: List<T>) -
   if @stable_orders.has(collection) {
     _ = @count_call(site)
   } else {
-    @stable_orders[collection] = @ask(site, swaps => swaps.all(swap => swap.second < items.size))
+    @stable_orders[collection] =
+      @ask(site, :order([items.size]), swaps => swaps.all(swap => swap.second < items.size))
   }
 
   with_swaps(items, @stable_orders[collection])
@@ -97,7 +98,10 @@ pub fn Run.choose<T: Copy>(edit self, site: Str, candidates: [T]) -> T? {
     any candidate in candidates { identical(candidate, chosen) }
   }
 
-  swaps = @ask(site, swaps => swaps is [Swap { first: 0, second }] and second < candidates.size)
+  swaps = @ask(site, :choice(candidates.size), swaps => {
+    swaps is [Swap { first: 0, second }] and second < candidates.size
+  })
+
   candidates.get(moved_to_front(swaps))
 }
 
@@ -129,7 +133,7 @@ pub fn Run.fresh_id(edit self, site: Str) -> Int {
     if @is_unused(id) { (old self).is_unused(id) }
   }
 
-  swaps = @ask(site, swaps => swaps is [Swap { first: 0, .. }])
+  swaps = @ask(site, :identifier(@ids.issued), swaps => swaps is [Swap { first: 0, .. }])
   @ids.issue(moved_to_front(swaps))
 }
 
@@ -138,7 +142,7 @@ pub spec fn Run.is_unused(self, id: Int) -> Bool { @ids.is_unused(id) }
 
 // Makes the swaps that the plan proposes, unless one of them is between items that don't tie.
 inline fn Run.reorder_ties<T>(edit self, site: Str, edit items: [T], are_tied: fn(T, T) -> Bool) {
-  swaps = @ask(site, swaps => swaps.all(swap => {
+  swaps = @ask(site, :order(group_sizes(items, are_tied)), swaps => swaps.all(swap => {
     swap.second < items.size and are_tied(items[swap.first], items[swap.second])
   }))
 
@@ -151,11 +155,29 @@ inline fn Run.reorder_ties<T>(edit self, site: Str, edit items: [T], are_tied: f
   }
 }
 
+// Returns the size of each run of neighbors that tie.
+fn group_sizes<T>(items: [T], are_tied: fn(T, T) -> Bool) -> List<Size> {
+  var sizes = List<Size>(), start = 0
+  for end in 1..=items.size {
+    if end == items.size or not are_tied(items[end - 1], items[end]) {
+      sizes.push(end - start)
+      start = end
+    }
+  }
+
+  sizes
+}
+
 // Counts a call, and returns the swaps to make in its answer. These are all that the plan proposes,
 // or none if those would make the answer illegal.
-inline fn Run.ask(edit self, site: Str, are_legal: fn([Swap]) -> Bool) -> List<Swap> {
+inline fn Run.ask(
+  edit self,
+  site: Str,
+  question: Question,
+  are_legal: fn([Swap]) -> Bool,
+) -> List<Swap> {
   call = @count_call(site)
-  swaps = @plan.propose(site, call)
+  swaps = @plan.propose(site, call, question)
   if swaps.is_empty() or not are_legal(swaps) { return [] }
   @variations.push(Variation { site, call, swaps })
   swaps

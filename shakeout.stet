@@ -3,13 +3,64 @@
 
 pub module
 
-import ./plan { Plan }
+import ./plan { follow }
 import ./run as runs
+import ./search { search }
+import ./trial { run_trial }
 import ./variation
 
 pub type Run = runs.Run
 pub type Swap = variation.Swap
 pub type Variation = variation.Variation
+
+// `runs` is how many times to vary the test before deciding that it's steady. The same seed makes
+// the same runs.
+pub data Options { runs: Int = 100, seed: Int = 0 } where runs >= 1
+
+// `unrepeatable` means that the result changed even with the same answers, so the test depends on
+// something that it doesn't ask the Run for.
+pub type Verdict<R> = steady(Steady<R>) | depends(Finding) | unrepeatable
+
+// Every run had this result. A site is missing from `varied_sites` if it was never reached, or
+// never had two items to choose from.
+pub data Steady<R> { result: R, varied_sites: List<Text> }
+
+// Variations that change a test's result, and what the test did without them and with them.
+pub data Finding { conventional: Text, varied: Text, variations: List<Variation> }
+
+// Runs a test with conventional answers and then with other legal ones, and says whether its result
+// changes. A failure in the first run is passed on, and in a varied run it counts as a change.
+pub fn investigate<R: Equal + Shown + Owned, E: Shown>(
+  options: Options = Options {},
+  test_case: fn(edit Run) -> R fails E,
+) -> Verdict<R> fails E {
+  var first_run = Run.conventional()
+  conventional = test_case(edit first_run)
+  if run_trial(follow([]), conventional, test_case).change is not none { return :unrepeatable }
+
+  var varied_sites = Set<Text>()
+  found = search(options.runs, options.seed, plan => {
+    trial = run_trial(plan, conventional, test_case)
+    for each in trial.variations { varied_sites.add(each.site) }
+    trial.culprits()
+  }) else return :steady(Steady { result: conventional, varied_sites: varied_sites.keys() })
+
+  :depends(confirm(found, conventional, test_case) else return :unrepeatable)
+}
+
+// Returns a finding only if these variations all fit and change the result, with everything else
+// conventional, and the result changes back without them.
+fn confirm<R: Equal + Shown + Owned, E: Shown>(
+  variations: [Variation],
+  conventional: R,
+  test_case: fn(edit Run) -> R fails E,
+) -> Finding? {
+  trial = run_trial(follow(variations), conventional, test_case)
+  varied = try trial.change
+  if variations.is_empty() or trial.variations != variations { return none }
+  if run_trial(follow([]), conventional, test_case).change is not none { return none }
+  Finding { conventional: "returned {conventional}", varied, variations }
+}
 
 // A replay couldn't make this variation. The test never made that call, or the swaps would have
 // made its answer illegal.
@@ -24,7 +75,7 @@ UnusedVariation is Shown {
 // date can't pass for a fix.
 pub fn replay<R: Owned, E>(variations: [Variation], test_case: fn(edit Run) -> R fails E) -> R
     fails E | UnusedVariation {
-  var run = runs.start(Plan.following(variations))
+  var run = runs.start(follow(variations))
   outcome = test_case(edit run)
   made = Set.of(runs.variations_made(run))
   if variations.first_where(each => not made.has(each)) is some(unused) {

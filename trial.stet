@@ -1,0 +1,26 @@
+// Runs a test under a plan, and compares the outcome with the conventional result.
+import ./plan { Plan }
+import ./run as runs { Run }
+import ./variation { Variation }
+
+// `change` describes the outcome, if it wasn't the conventional result.
+pub data Trial { variations: List<Variation>, change: Text? }
+
+pub fn run_trial<R: Equal + Shown + Owned, E: Shown>(
+  take plan: Plan,
+  conventional: R,
+  test_case: fn(edit Run) -> R fails E,
+) -> Trial {
+  var run = runs.start(plan)
+  change = difference(test_case(edit run), conventional) catch failure { "failed with {failure}" }
+  Trial { variations: runs.variations_made(run), change }
+}
+
+fn difference<R: Equal + Shown>(outcome: R, conventional: R) -> Text? {
+  if outcome == conventional { none } else { "returned {outcome}" }
+}
+
+// Returns the variations that were made, if the result changed.
+pub fn Trial.culprits(take self) -> List<Variation>? {
+  if @change is none { none } else { @variations }
+}
