@@ -3,6 +3,7 @@
 
 pub module
 
+import ./narrow { OutOfRuns, narrow }
 import ./plan { follow }
 import ./run as runs
 import ./search { search }
@@ -13,9 +14,11 @@ pub type Run = runs.Run
 pub type Swap = variation.Swap
 pub type Variation = variation.Variation
 
-// `runs` is how many times to vary the test before deciding that it's steady. The same seed makes
-// the same runs.
-pub data Options { runs: Int = 100, seed: Int = 0 } where runs >= 1
+// `runs` is how many times to vary the test before deciding that it's steady, and
+// `max_narrowing_runs` is how many more it may take to narrow a change. The same seed makes the
+// same runs.
+pub data Options { runs: Int = 100, seed: Int = 0, max_narrowing_runs: Size = 10_000 }
+  where runs >= 1
 
 // `unrepeatable` means that the result changed even with the same answers, so the test depends on
 // something that it doesn't ask the Run for.
@@ -25,8 +28,14 @@ pub type Verdict<R> = steady(Steady<R>) | depends(Finding) | unrepeatable
 // never had two items to choose from.
 pub data Steady<R> { result: R, varied_sites: List<Text> }
 
-// Variations that change a test's result, and what the test did without them and with them.
-pub data Finding { conventional: Text, varied: Text, variations: List<Variation> }
+// Variations that change a test's result, and what the test did without them and with them. Each
+// of them is needed, unless `was_cut_short` says that narrowing reached `max_narrowing_runs`.
+pub data Finding {
+  conventional: Text,
+  varied: Text,
+  variations: List<Variation>,
+  was_cut_short: Bool,
+}
 
 // Runs a test with conventional answers and then with other legal ones, and says whether its result
 // changes. A failure in the first run is passed on, and in a varied run it counts as a change.
@@ -39,19 +48,29 @@ pub fn investigate<R: Equal + Shown + Owned, E: Shown>(
   if run_trial(follow([]), conventional, test_case).change is not none { return :unrepeatable }
 
   var varied_sites = Set<Text>()
-  found = search(options.runs, options.seed, plan => {
+  var found = search(options.runs, options.seed, plan => {
     trial = run_trial(plan, conventional, test_case)
     for each in trial.variations { varied_sites.add(each.site) }
     trial.culprits()
   }) else return :steady(Steady { result: conventional, varied_sites: varied_sites.keys() })
 
-  :depends(confirm(found, conventional, test_case) else return :unrepeatable)
+  var runs_left = options.max_narrowing_runs, was_cut_short = false
+  narrow(edit found, plan => {
+    if runs_left == 0 { fail OutOfRuns {} }
+    runs_left -= 1
+    run_trial(plan, conventional, test_case).culprits()
+  }) catch OutOfRuns(_) {
+    was_cut_short = true
+  }
+
+  :depends(confirm(found, was_cut_short, conventional, test_case) else return :unrepeatable)
 }
 
 // Returns a finding only if these variations all fit and change the result, with everything else
 // conventional, and the result changes back without them.
 fn confirm<R: Equal + Shown + Owned, E: Shown>(
   variations: [Variation],
+  was_cut_short: Bool,
   conventional: R,
   test_case: fn(edit Run) -> R fails E,
 ) -> Finding? {
@@ -59,7 +78,7 @@ fn confirm<R: Equal + Shown + Owned, E: Shown>(
   varied = try trial.change
   if variations.is_empty() or trial.variations != variations { return none }
   if run_trial(follow([]), conventional, test_case).change is not none { return none }
-  Finding { conventional: "returned {conventional}", varied, variations }
+  Finding { conventional: "returned {conventional}", varied, variations, was_cut_short }
 }
 
 // A replay couldn't make this variation. The test never made that call, or the swaps would have

@@ -1,0 +1,50 @@
+import shakeout { Options, Run, investigate, replay }
+import ./helpers { finding_in, trade }
+
+// Flips a coin, which by convention comes up false.
+fn flip(edit run: Run, site: Str) -> Bool { run.choose(site, [false, true]) == true }
+
+test "the one site that matters is found among many" {
+  finding = finding_in(investigate(run => List.filled_by(20, n => flip(edit run, "site {n}"))[13]))
+  expect finding.variations == [trade("site 13", 0, 1)] and not finding.was_cut_short
+}
+
+test "the one call that matters is found among many, in a few runs" {
+  var count = 0
+  finding = finding_in(investigate(run => {
+    count += 1
+    List.filled_by(1000, _ => flip(edit run, "coin"))[617]
+  }))
+
+  expect finding.variations == [trade("coin", 0, 1, call: 618)]
+  expect count <= 30
+}
+
+test "variations that only matter together are all kept" {
+  finding = finding_in(investigate(run => {
+    flips = ["a", "b", "c", "a", "b", "c"].map(site => flip(edit run, site))
+    flips[2] and flips[3]
+  }))
+
+  expect finding.variations == [trade("c", 0, 1), trade("a", 0, 1, call: 2)]
+}
+
+test "of two separate causes, one is reported" {
+  finding = finding_in(investigate(run => (flip(edit run, "a"), flip(edit run, "b"))))
+  expect finding.variations == [trade("b", 0, 1)]
+  expect finding.varied == "returned (false, true)"
+}
+
+test "a site that only a varied run reaches is varied too" {
+  finding = finding_in(investigate(run => flip(edit run, "door") and flip(edit run, "behind")))
+  expect finding.variations == [trade("door", 0, 1), trade("behind", 0, 1)]
+}
+
+fn last_of_many(edit run: Run) -> Bool { List.filled_by(64, _ => flip(edit run, "coin"))[63] }
+
+test "a finding that was cut short says so, and still reproduces" {
+  limit = each(0, 1, 3)
+  finding = finding_in(investigate(Options { max_narrowing_runs: limit }, last_of_many))
+  expect finding.was_cut_short and finding.variations.size == 64 >> limit
+  expect replay(finding.variations, last_of_many)
+}
