@@ -2,8 +2,10 @@
 //
 // `attempt` runs the test under a plan, and returns the variations that were made if the result
 // changed. `best` is only ever replaced by such an answer, so narrowing can stop at any point.
+import ./parts { needed_parts }
 import ./plan { Plan, follow }
-import ./variation { Variation }
+import ./reorder { simplify_swaps }
+import ./variation { Swap, Variation }
 
 // Narrowing has used all the runs that it was allowed.
 pub data OutOfRuns {}
@@ -13,6 +15,31 @@ type Attempt = fn(take Plan) -> List<Variation>? fails OutOfRuns
 pub fn narrow(edit best: List<Variation>, attempt: Attempt) {
   restore_sites(edit best, attempt)
   restore_calls(edit best, attempt)
+
+  // A simpler answer to one call can make another call's variation needless, or simpler too.
+  loop {
+    before = complexity(best)
+    for varied in copy best {
+      simplify_swaps(varied.swaps, swaps => adopt(edit best, amended(best, varied, swaps), attempt))
+    }
+
+    restore_calls(edit best, attempt)
+    if complexity(best) >= before { return }
+  }
+}
+
+// Fewer swaps are simpler, and then shorter ones.
+fn complexity(variations: [Variation]) -> (Int, Int) {
+  swaps = variations.flat_map(each => each.swaps)
+  (swaps.size, swaps.sum(swap => swap.second - swap.first))
+}
+
+// Returns the variations, with other swaps for the call that `varied` is about.
+fn amended(variations: [Variation], varied: Variation, swaps: [Swap]) -> List<Variation> {
+  variations.filter_map(each => {
+    if each.site != varied.site or each.call != varied.call { return each }
+    if swaps.is_empty() { none } else { Variation { ..each, swaps } }
+  })
 }
 
 // Makes each site conventional in turn, and leaves it so if the result still changes.
@@ -33,24 +60,4 @@ fn adopt(edit best: List<Variation>, candidate: [Variation], attempt: Attempt) -
   if candidate.is_empty() { return false }
   best = attempt(follow(candidate)) else return false
   true
-}
-
-// Drops ever smaller chunks of a list while what's left is enough, until no single part can go.
-// This is delta debugging, which finds a few parts among n in about log n tries for each.
-fn needed_parts<T: Copy>(
-  take parts: List<T>,
-  is_enough: fn([T]) -> Bool fails OutOfRuns,
-) -> List<T> {
-  var kept = take parts, chunk_size = kept.size
-  loop {
-    chunk_size = max(min(chunk_size, kept.size) / 2, 1)
-    size_before = kept.size
-    var at = 0
-    while at < kept.size {
-      rest = kept[..at] + kept[min(at + chunk_size, kept.size)..]
-      if is_enough(rest) { kept = rest } else { at += chunk_size }
-    }
-
-    if chunk_size == 1 and kept.size == size_before { return kept }
-  }
 }
