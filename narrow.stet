@@ -5,6 +5,7 @@
 import ./parts { needed_parts }
 import ./plan { Plan, follow }
 import ./reorder { simplify_swaps }
+import ./search { search }
 import ./variation { Swap, Variation }
 
 // Narrowing has used all the runs that it was allowed.
@@ -12,7 +13,33 @@ pub data OutOfRuns {}
 
 type Attempt = fn(take Plan) -> List<Variation>? fails OutOfRuns
 
-pub fn narrow(edit best: List<Variation>, attempt: Attempt) {
+// `runs` and `seed` are for any new searches that it takes.
+pub fn narrow(edit best: List<Variation>, runs: Int, seed: Int, attempt: Attempt) {
+  loop {
+    simplify(edit best, attempt)
+    best = search_fewer_sites(sites_of(best), runs, seed, attempt) else return
+  }
+}
+
+// A site can seem to be needed just because it decides which call to another site gets which items.
+// So this leaves out each site in turn, and tries new variations of the others.
+fn search_fewer_sites(
+  sites: Set<Text>,
+  runs: Int,
+  seed: Int,
+  attempt: Attempt,
+) -> List<Variation>? {
+  if sites.size < 2 { return none }
+  for left_out in sites {
+    others = sites.filter(site => site != left_out)
+    found = search(runs, seed, plan => attempt(:only_at(others, plan)))
+    if found is not none { return found }
+  }
+
+  none
+}
+
+fn simplify(edit best: List<Variation>, attempt: Attempt) {
   restore_sites(edit best, attempt)
   restore_calls(edit best, attempt)
 

@@ -10,7 +10,11 @@ const id_jump_bits = 30
 // sizes. A choice has this many candidates. An identifier comes after this many others.
 pub type Question = order(List<Size>) | choice(Size) | identifier(Size)
 
-pub type Plan = following(Map<(Text, Size), List<Swap>>) | reversing | shuffling(random.Rng)
+pub type Plan =
+  | following(Map<(Text, Size), List<Swap>>)
+  | reversing
+  | shuffling(random.Rng)
+  | only_at(Set<Text>, Plan)
 
 // Proposes these variations, and leaves every other answer conventional.
 pub fn follow(variations: [Variation]) -> Plan {
@@ -22,6 +26,7 @@ pub fn Plan.propose(edit self, site: Str, call: Size, question: Question) -> Lis
     :following(swaps_by_call) => swaps_by_call.swap_remove((site, call)) else []
     :reversing => reversal(question)
     :shuffling(rng) => shuffle(question, edit rng)
+    :only_at(sites, plan) => if sites.has(site) { plan.propose(site, call, question) } else { [] }
   }
 }
 

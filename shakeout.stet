@@ -55,7 +55,7 @@ pub fn investigate<R: Equal + Shown + Owned, E: Shown>(
   }) else return :steady(Steady { result: conventional, varied_sites: varied_sites.keys() })
 
   var runs_left = options.max_narrowing_runs, was_cut_short = false
-  narrow(edit found, plan => {
+  narrow(edit found, options.runs, options.seed, plan => {
     if runs_left == 0 { fail OutOfRuns {} }
     runs_left -= 1
     run_trial(plan, conventional, test_case).culprits()

@@ -48,3 +48,19 @@ test "a finding that was cut short says so, and still reproduces" {
   expect finding.was_cut_short and finding.variations.size == 64 >> limit
   expect replay(finding.variations, last_of_many)
 }
+
+// The order of the guests doesn't matter, but it decides which call seats which guest.
+fn seat_of_cy(edit run: Run) -> Text {
+  var seats = Map<Text, Text>()
+  for guest in run.listing("guests", ["ann", "bo", "cy", "di", "ed"]) {
+    seats[guest] = run.choose("seat", ["window", "middle", "aisle"]) else panic("there are seats")
+  }
+
+  seats["cy"]
+}
+
+test "a site isn't blamed for just shifting another site's calls" {
+  seed = each(0..20)
+  finding = finding_in(investigate(Options { seed }, run => seat_of_cy(edit run) == "middle"))
+  expect finding.variations == [trade("seat", 0, 1, call: 3)]
+}
