@@ -1,14 +1,13 @@
 // The questions that a test can ask. Each answer starts as the conventional one, and then takes the
 // swaps that the plan proposes, if they keep it legal.
 import ./ids { Ids }
-import ./plan { Plan, Question, follow }
-import ./variation { Swap, Variation, with_swaps }
+import ./journal { Journal }
+import ./plan { follow }
+import ./variation { Swap, with_swaps }
 
 // One run of a test. It can't be copied, since two copies would each count the same calls.
 pub unique type Run {
-  plan: Plan,
-  call_counts: Map<Text, Size> = Map(),
-  variations: List<Variation> = [],
+  journal: Journal,
   ids: Ids = Ids.new(),
   stable_orders: Map<Collection, List<Swap>> = Map(),
 }
@@ -18,16 +17,16 @@ pub unique type Run {
 type Collection { site: Text, items: List<Text> }
 
 // Returns a run whose answers are all conventional, for calling your code without any varying.
-pub fn Run.conventional() -> Run { start(follow([])) }
+pub fn Run.conventional() -> Run { start(Journal(follow([]))) }
 
-pub fn start(take plan: Plan) -> Run { Run { plan } }
+// These two aren't methods, since the package's users can call all of those.
+pub fn start(take journal: Journal) -> Run { Run { journal } }
 
-// Returns the variations that the run has made, in the order that it made them.
-pub fn variations_made(run: Run) -> List<Variation> { run.variations }
+pub fn finish(take run: Run) -> Journal { take run.journal }
 
 // Lists the items of an unordered collection. The conventional order is the one they're given in.
 // Each call may give another order, even for the same items.
-pub fn Run.listing<T>(edit self, site: Str, take items: List<T>) -> List<T> {
+pub fn Run.listing<T: Shown>(edit self, site: Str, take items: List<T>) -> List<T> {
   claim is_permutation(result, old items)
 
   var listed = take items
@@ -42,10 +41,14 @@ pub fn Run.stable_listing<T: Shown>(edit self, site: Str, take items: List<T>) -
 
   collection = Collection { site, items: items.map(item => "{item}") }
   if @stable_orders.has(collection) {
-    _ = @count_call(site)
+    _ = @journal.count_call(site)
   } else {
-    @stable_orders[collection] =
-      @ask(site, :order([items.size]), swaps => swaps.all(swap => swap.second < items.size))
+    @stable_orders[collection] = @journal.ask(
+      site,
+      :order([items.size]),
+      at => "{items[at]}",
+      swaps => { swaps.all(swap => swap.second < items.size) },
+    )
   }
 
   with_swaps(items, @stable_orders[collection])
@@ -58,7 +61,7 @@ pub spec fn Run.keeps_orders_of(self, earlier: Run) -> Bool {
 
 // Sorts items in ascending order of a key, as an unstable sort might. By convention, items with
 // equal keys keep their order. A key that's NaN goes last, and equals no other.
-pub fn Run.sorted_by<T, K: Ordered>(
+pub fn Run.sorted_by<T: Shown, K: Ordered>(
   edit self,
   site: Str,
   take items: List<T>,
@@ -75,7 +78,7 @@ pub fn Run.sorted_by<T, K: Ordered>(
 
 // Like `sorted_by`, but `before(a, b)` says whether a has to come before b. Compare with `<` or
 // `>`, and not `<=`, so that items can tie.
-pub fn Run.sorted_with<T>(
+pub fn Run.sorted_with<T: Shown>(
   edit self,
   site: Str,
   take items: List<T>,
@@ -92,26 +95,41 @@ pub fn Run.sorted_with<T>(
 
 // Picks one of several equally good candidates, or returns none if there are none. The conventional
 // pick is the first.
-pub fn Run.choose<T: Copy>(edit self, site: Str, candidates: [T]) -> T? {
+pub fn Run.choose<T: Copy + Shown>(edit self, site: Str, candidates: [T]) -> T? {
   claim (result is none) == candidates.is_empty()
   claim if result is some(chosen) {
     any candidate in candidates { identical(candidate, chosen) }
   }
 
-  swaps = @ask(site, :choice(candidates.size), swaps => {
-    swaps is [Swap { first: 0, second }] and second < candidates.size
-  })
+  swaps = @journal.ask(
+    site,
+    :choice(candidates.size),
+    at => "{candidates[at]}",
+    swaps => {
+      swaps is [Swap { first: 0, second }] and second < candidates.size
+    },
+  )
 
   candidates.get(moved_to_front(swaps))
 }
 
 // Picks one of the items that have the smallest key. The conventional pick is the first of them.
-pub fn Run.min_by<T: Copy, K: Ordered>(edit self, site: Str, items: [T], key: fn(T) -> K) -> T? {
+pub fn Run.min_by<T: Copy + Shown, K: Ordered>(
+  edit self,
+  site: Str,
+  items: [T],
+  key: fn(T) -> K,
+) -> T? {
   @choose(site, tied_with(items.find_min_by(key), items, key))
 }
 
 // Picks one of the items that have the largest key. The conventional pick is the first of them.
-pub fn Run.max_by<T: Copy, K: Ordered>(edit self, site: Str, items: [T], key: fn(T) -> K) -> T? {
+pub fn Run.max_by<T: Copy + Shown, K: Ordered>(
+  edit self,
+  site: Str,
+  items: [T],
+  key: fn(T) -> K,
+) -> T? {
   @choose(site, tied_with(items.find_max_by(key), items, key))
 }
 
@@ -133,7 +151,13 @@ pub fn Run.fresh_id(edit self, site: Str) -> Int {
     if @is_unused(id) { (old self).is_unused(id) }
   }
 
-  swaps = @ask(site, :identifier(@ids.issued), swaps => swaps is [Swap { first: 0, .. }])
+  swaps = @journal.ask(
+    site,
+    :identifier(@ids.issued),
+    at => "{@ids.peek(at)}",
+    swaps => { swaps is [Swap { first: 0, .. }] },
+  )
+
   @ids.issue(moved_to_front(swaps))
 }
 
@@ -141,10 +165,21 @@ pub fn Run.fresh_id(edit self, site: Str) -> Int {
 pub spec fn Run.is_unused(self, id: Int) -> Bool { @ids.is_unused(id) }
 
 // Makes the swaps that the plan proposes, unless one of them is between items that don't tie.
-inline fn Run.reorder_ties<T>(edit self, site: Str, edit items: [T], are_tied: fn(T, T) -> Bool) {
-  swaps = @ask(site, :order(group_sizes(items, are_tied)), swaps => swaps.all(swap => {
-    swap.second < items.size and are_tied(items[swap.first], items[swap.second])
-  }))
+inline fn Run.reorder_ties<T: Shown>(
+  edit self,
+  site: Str,
+  edit items: [T],
+  are_tied: fn(T, T) -> Bool,
+) {
+  sizes = group_sizes(items, are_tied)
+  swaps = @journal.ask(
+    site,
+    :order(sizes),
+    at => "{items[at]}",
+    swaps => swaps.all(swap => {
+      swap.second < items.size and are_tied(items[swap.first], items[swap.second])
+    }),
+  )
 
   for swap in swaps {
     invariant every i in 0..items.size {
@@ -166,27 +201,6 @@ fn group_sizes<T>(items: [T], are_tied: fn(T, T) -> Bool) -> List<Size> {
   }
 
   sizes
-}
-
-// Counts a call, and returns the swaps to make in its answer. These are all that the plan proposes,
-// or none if those would make the answer illegal.
-inline fn Run.ask(
-  edit self,
-  site: Str,
-  question: Question,
-  are_legal: fn([Swap]) -> Bool,
-) -> List<Swap> {
-  call = @count_call(site)
-  swaps = @plan.propose(site, call, question)
-  if swaps.is_empty() or not are_legal(swaps) { return [] }
-  @variations.push(Variation { site, call, swaps })
-  swaps
-}
-
-fn Run.count_call(edit self, site: Str) -> Size {
-  edit count = @call_counts.get_or_insert(site, 0)
-  count += 1
-  count
 }
 
 // For an answer that's only the first item of a list, returns the position that it comes from.

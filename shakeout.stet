@@ -3,6 +3,7 @@
 
 pub module
 
+import ./journal { Journal }
 import ./narrow { OutOfRuns, narrow }
 import ./plan { follow }
 import ./run as runs
@@ -30,11 +31,50 @@ pub data Steady<R> { result: R, varied_sites: List<Text> }
 
 // Variations that change a test's result, and what the test did without them and with them. Each
 // of them is needed, unless `was_cut_short` says that narrowing reached `max_narrowing_runs`.
+// `causes` has each one in words.
 pub data Finding {
+  causes: List<Text>,
   conventional: Text,
   varied: Text,
   variations: List<Variation>,
   was_cut_short: Bool,
+}
+
+Finding is Shown {
+  fn text(self) -> Text {
+    var lines: List<Text> = ["The result depends on behavior that isn't promised."]
+    for cause in @causes { lines.push("  At {cause}.") }
+    if @was_cut_short {
+      lines.push("Narrowing stopped at max_narrowing_runs, so some of that may not matter.")
+    }
+
+    lines.push("Conventionally, the test {@conventional}.")
+    lines.push("With that varied, it {@varied}.")
+    lines.push("To replay it: {@variations}")
+    lines.join("\n")
+  }
+}
+
+// A test's result changed even though it got the same answers.
+pub data Unrepeatable {}
+
+Unrepeatable is Shown {
+  fn text(self) -> Text {
+    "the test's result changes even when it gets the same answers"
+  }
+}
+
+// Returns a test's result if it's the same under every variation that's tried, and otherwise fails
+// with what the result depends on.
+pub fn check<R: Equal + Shown + Owned, E: Shown>(
+  options: Options = Options {},
+  test_case: fn(edit Run) -> R fails E,
+) -> R fails E | Finding | Unrepeatable {
+  match investigate(options, test_case) {
+    :steady(steady) => take steady.result
+    :depends(finding) => fail finding
+    :unrepeatable => fail Unrepeatable {}
+  }
 }
 
 // Runs a test with conventional answers and then with other legal ones, and says whether its result
@@ -45,12 +85,14 @@ pub fn investigate<R: Equal + Shown + Owned, E: Shown>(
 ) -> Verdict<R> fails E {
   var first_run = Run.conventional()
   conventional = test_case(edit first_run)
-  if run_trial(follow([]), conventional, test_case).change is not none { return :unrepeatable }
+  if run_trial(Journal(follow([])), conventional, test_case).change is not none {
+    return :unrepeatable
+  }
 
   var varied_sites = Set<Text>()
   var found = search(options.runs, options.seed, plan => {
-    trial = run_trial(plan, conventional, test_case)
-    for each in trial.variations { varied_sites.add(each.site) }
+    trial = run_trial(Journal(plan), conventional, test_case)
+    for each in trial.journal.variations { varied_sites.add(each.site) }
     trial.culprits()
   }) else return :steady(Steady { result: conventional, varied_sites: varied_sites.keys() })
 
@@ -58,7 +100,7 @@ pub fn investigate<R: Equal + Shown + Owned, E: Shown>(
   narrow(edit found, options.runs, options.seed, plan => {
     if runs_left == 0 { fail OutOfRuns {} }
     runs_left -= 1
-    run_trial(plan, conventional, test_case).culprits()
+    run_trial(Journal(plan), conventional, test_case).culprits()
   }) catch OutOfRuns(_) {
     was_cut_short = true
   }
@@ -74,11 +116,12 @@ fn confirm<R: Equal + Shown + Owned, E: Shown>(
   conventional: R,
   test_case: fn(edit Run) -> R fails E,
 ) -> Finding? {
-  trial = run_trial(follow(variations), conventional, test_case)
+  trial = run_trial(Journal(follow(variations), is_explaining: true), conventional, test_case)
   varied = try trial.change
-  if variations.is_empty() or trial.variations != variations { return none }
-  if run_trial(follow([]), conventional, test_case).change is not none { return none }
-  Finding { conventional: "returned {conventional}", varied, variations, was_cut_short }
+  if variations.is_empty() or trial.journal.variations != variations { return none }
+  if run_trial(Journal(follow([])), conventional, test_case).change is not none { return none }
+  causes = trial.journal.explanations
+  Finding { causes, conventional: "returned {conventional}", varied, variations, was_cut_short }
 }
 
 // A replay couldn't make this variation. The test never made that call, or the swaps would have
@@ -94,9 +137,9 @@ UnusedVariation is Shown {
 // date can't pass for a fix.
 pub fn replay<R: Owned, E>(variations: [Variation], test_case: fn(edit Run) -> R fails E) -> R
     fails E | UnusedVariation {
-  var run = runs.start(follow(variations))
+  var run = runs.start(Journal(follow(variations)))
   outcome = test_case(edit run)
-  made = Set.of(runs.variations_made(run))
+  made = Set.of(runs.finish(run).variations)
   if variations.first_where(each => not made.has(each)) is some(unused) {
     fail UnusedVariation { variation: unused }
   }

@@ -1,19 +1,19 @@
 // Runs a test under a plan, and compares the outcome with the conventional result.
-import ./plan { Plan }
+import ./journal { Journal }
 import ./run as runs { Run }
 import ./variation { Variation }
 
 // `change` describes the outcome, if it wasn't the conventional result.
-pub data Trial { variations: List<Variation>, change: Text? }
+pub data Trial { journal: Journal, change: Text? }
 
 pub fn run_trial<R: Equal + Shown + Owned, E: Shown>(
-  take plan: Plan,
+  take journal: Journal,
   conventional: R,
   test_case: fn(edit Run) -> R fails E,
 ) -> Trial {
-  var run = runs.start(plan)
+  var run = runs.start(journal)
   change = difference(test_case(edit run), conventional) catch failure { "failed with {failure}" }
-  Trial { variations: runs.variations_made(run), change }
+  Trial { journal: runs.finish(run), change }
 }
 
 fn difference<R: Equal + Shown>(outcome: R, conventional: R) -> Text? {
@@ -22,5 +22,5 @@ fn difference<R: Equal + Shown>(outcome: R, conventional: R) -> Text? {
 
 // Returns the variations that were made, if the result changed.
 pub fn Trial.culprits(take self) -> List<Variation>? {
-  if @change is none { none } else { @variations }
+  if @change is none { none } else { @journal.variations }
 }

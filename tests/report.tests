@@ -1,0 +1,49 @@
+import shakeout { Finding, Options, Run, Unrepeatable, check, investigate }
+import ./helpers { finding_in }
+
+const names: List<Text> = ["ann", "bo", "cy"]
+
+test "check returns a steady result, and fails for any other" {
+  expect check(run => run.listing("names", names).sorted()) == names
+  expect check(run => run.listing("names", names)) fails Finding { .. }
+
+  var count = 0
+  expect check(_ => replace(edit count, count + 1)) fails Unrepeatable {}
+}
+
+test "each kind of cause names its items" {
+  expect causes(run => run.listing("a", names)[0]) == ["a, call 1: ann and bo traded places"]
+  expect causes(run => run.stable_listing("a", names)[2]) == ["a, call 1: bo and cy traded places"]
+  expect causes(run => run.sorted_by("a", names, name => name.size)[0])
+    == ["a, call 1: bo and cy traded places"]
+  expect causes(run => run.min_by("a", names, name => name.size) else "")
+    == ["a, call 1: cy was chosen in place of bo"]
+  expect causes(run => "{[run.fresh_id("a"), run.fresh_id("b")][1] == 2}")
+    == ["b, call 1: identifier 3 was given in place of 2"]
+}
+
+fn causes(test_case: fn(edit Run) -> Text) -> List<Text> {
+  finding_in(investigate(test_case)).causes
+}
+
+test "a later swap names the items that an earlier one moved" {
+  expect causes(run => "{run.listing("a", names) == ["bo", "cy", "ann"]}")
+    == ["a, call 1: ann and bo traded places, then ann and cy traded places"]
+}
+
+test "a report gives the cause, both results and the variations as code" {
+  finding = finding_in(investigate(run => run.listing("names", names)[0]))
+  expect "{finding}".lines() == [
+    "The result depends on behavior that isn't promised.",
+    "  At names, call 1: ann and bo traded places.",
+    "Conventionally, the test returned ann.",
+    "With that varied, it returned bo.",
+    `To replay it: [Variation { site: "names", call: 1, swaps: [Swap { first: 0, second: 1 }] }]`,
+  ]
+}
+
+test "a report says if it was cut short" {
+  options = Options { max_narrowing_runs: 0 }
+  finding = finding_in(investigate(options, run => run.listing("names", names)[0]))
+  expect "{finding}".contains("Narrowing stopped at max_narrowing_runs")
+}
