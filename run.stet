@@ -76,8 +76,7 @@ pub fn Run.sorted_by<T: Shown, K: Ordered>(
   sorted
 }
 
-// Like `sorted_by`, but `before(a, b)` says whether a has to come before b. Compare with `<` or
-// `>`, and not `<=`, so that items can tie.
+// Like `sorted_by`, but `before(a, b)` says whether a has to come before b.
 pub fn Run.sorted_with<T: Shown>(
   edit self,
   site: Str,
@@ -89,7 +88,9 @@ pub fn Run.sorted_with<T: Shown>(
 
   var sorted = take items
   sorted.sort_with(before)
-  @reorder_ties(site, edit sorted, (a, b) => not before(a, b) and not before(b, a))
+
+  // A tie is false both ways, or true both ways if the caller compares with `<=`.
+  @reorder_ties(site, edit sorted, (a, b) => before(a, b) == before(b, a))
   sorted
 }
 

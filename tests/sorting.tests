@@ -1,4 +1,4 @@
-import shakeout { Run, UnusedVariation, replay }
+import shakeout { Run, UnusedVariation, investigate, replay }
 import ./helpers { trade }
 
 const words: List<Text> = ["pear", "fig", "plum", "yam", "apple"]
@@ -31,4 +31,14 @@ test "a key that's NaN goes last, and ties with nothing" {
     [trade("keys", 1, 2)],
     run => run.sorted_by("keys", [0, 1, 2], i => keys[i]),
   ) fails UnusedVariation { .. }
+}
+
+test "ties are varied even if the comparison is <=" {
+  verdict = investigate(run => {
+    run.sorted_with("size", words, (a, b) => a.size <= b.size).map(word => word.size)
+  })
+
+  expect verdict is :steady(steady)
+    and steady.result == [3, 3, 4, 4, 5]
+    and steady.varied_sites == ["size"]
 }
