@@ -9,6 +9,7 @@ pub data Variation { site: Text, call: Size, swaps: List<Swap> }
   where call >= 1, not swaps.is_empty()
 
 pub fn with_swaps<T>(take items: List<T>, swaps: [Swap]) -> List<T> {
+  require swaps.all(swap => swap.second < items.size)
   claim is_permutation(result, old items)
 
   var swapped = take items

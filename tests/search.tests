@@ -91,3 +91,13 @@ test "no site is blamed for a result that changes by itself" {
 
   expect verdict is :unrepeatable
 }
+
+test "a result that changes by itself is unrepeatable even if nothing was varied" {
+  var count = 0
+  verdict = investigate(_ => {
+    count += 1
+    count == 3 or count == 4
+  })
+
+  expect verdict is :unrepeatable
+}

@@ -1,0 +1,127 @@
+// Tries the package's rules on generated tests, each of which is a list of calls.
+import shakeout { Options, Run, Swap, UnusedVariation, Variation, check, investigate, replay }
+
+type Site = a | b  // With only two, calls often share a site.
+type Kind = listing | stable_listing | sorted_by | sorted_with | choose | min_by | max_by | fresh_id
+type Item = Int where 0 <= it <= 8
+type Items = List<Item> where it.size <= 8
+data Call { kind: Kind, site: Site, items: Items }
+type Calls = List<Call> where it.size <= 10
+
+fn rank(item: Int) -> Int { item % 3 }
+
+fn numbers_of(call: Call) -> List<Int> { call.items.map(item => Int(item)) }
+
+fn listed(item: Int?) -> List<Int> {
+  if item is some(value) { [value] } else { [] }
+}
+
+fn answer(edit run: Run, call: Call) -> List<Int> {
+  site = call.site.name
+  items = numbers_of(call)
+  match call.kind {
+    :listing => run.listing(site, items)
+    :stable_listing => run.stable_listing(site, items)
+    :sorted_by => run.sorted_by(site, items, rank)
+    :sorted_with => run.sorted_with(site, items, (a, b) => rank(a) < rank(b))
+    :choose => listed(run.choose(site, items))
+    :min_by => listed(run.min_by(site, items, rank))
+    :max_by => listed(run.max_by(site, items, rank))
+    :fresh_id => [run.fresh_id(site)]
+  }
+}
+
+// Each call is made twice, so that stable collections are listed again.
+fn answer_all(edit run: Run, calls: [Call]) -> List<(Call, List<Int>)> {
+  calls.repeat(2).map(call => (call, answer(edit run, call)))
+}
+
+// What the spec promises about one answer, given the earlier ones.
+fn is_legal(call: Call, given: [Int], earlier: [(Call, List<Int>)]) -> Bool {
+  items = numbers_of(call)
+  has_same_items = given.sorted() == items.sorted()
+  is_one_item = given.size == min(items.size, 1) and given.all(item => items.has(item))
+  match call.kind {
+    :listing => has_same_items
+    :stable_listing =>
+      has_same_items and earlier.all(((other, its)) => other != call or its == given)
+    :sorted_by | :sorted_with => has_same_items and given.map(rank).is_sorted()
+    :choose => is_one_item
+    :min_by => is_one_item and items.all(item => rank(given[0]) <= rank(item))
+    :max_by => is_one_item and items.all(item => rank(given[0]) >= rank(item))
+    :fresh_id =>
+      given[0] > 0 and earlier.all(((other, its)) => other.kind != :fresh_id or its != given)
+  }
+}
+
+fn are_legal(answers: [(Call, List<Int>)]) -> Bool {
+  every at, (call, given) in answers { is_legal(call, given, answers[..at]) }
+}
+
+test "conventional answers are the ones that plain code gives" (calls: Calls) {
+  var run = Run.conventional(), id_count = 0
+  for (call, given) in answer_all(edit run, calls) {
+    items = numbers_of(call)
+    if call.kind == :fresh_id { id_count += 1 }
+    expected: List<Int> = match call.kind {
+      :listing | :stable_listing => items
+      :sorted_by | :sorted_with => items.sorted_by(rank)
+      :choose => listed(items.first())
+      :min_by => listed(items.min_by(rank))
+      :max_by => listed(items.max_by(rank))
+      :fresh_id => [id_count]
+    }
+
+    expect given == expected
+  }
+}
+
+test "a test that relies only on legal answers is never reported" (calls: Calls, seed: Int) {
+  expect check(Options { runs: 10, seed }, run => are_legal(answer_all(edit run, calls)))
+}
+
+type Small = Int where 0 <= it <= 3
+data Wish { site: Site, call: Small, swaps: List<(Small, Small)> } where not swaps.is_empty()
+
+test "answers stay legal whatever variations are replayed" (calls: Calls, wishes: List<Wish>) {
+  variations = wishes.map(wish => {
+    swaps = wish.swaps.map(((first, gap)) => Swap { first, second: first + 1 + gap })
+    Variation { site: wish.site.name, call: wish.call + 1, swaps }
+  })
+
+  expect are_legal(result_with(variations, run => answer_all(edit run, calls)))
+}
+
+// Replays variations, whether or not they all fit.
+fn result_with<R: Owned>(variations: [Variation], test_case: fn(edit Run) -> R) -> R {
+  var outcome: R? = none
+  replay(variations, run => { outcome = test_case(edit run) }) catch UnusedVariation(_) {}
+  (take outcome) else panic("the test always returns")
+}
+
+// A test that depends on its answers in an irregular way. They also decide which calls it makes, so
+// restoring one variation moves the calls that the others are about.
+fn tangled(edit run: Run, calls: [Call], rarity: Int) -> Bool {
+  var digest = 0
+  for call in calls.repeat(2) {
+    if digest % 5 == 4 { _ = answer(edit run, call) }
+    for item in answer(edit run, call) { digest = (digest * 31 + item) % 1_000_003 }
+  }
+
+  digest % rarity == 1
+}
+
+test "a finding reproduces, and needs each of its variations" (calls: Calls, seed: Int) {
+  rarity = each(2, 29)
+  verdict = investigate(Options { runs: 30, seed }, run => tangled(edit run, calls, rarity))
+  expect verdict is not :unrepeatable
+  :depends(finding) = verdict else return
+
+  conventional = replay([], run => tangled(edit run, calls, rarity))
+  expect replay(finding.variations, run => tangled(edit run, calls, rarity)) != conventional
+  expect not finding.was_cut_short and finding.causes.size == finding.variations.size
+  for dropped in finding.variations {
+    others = finding.variations.filter(other => other != dropped)
+    expect result_with(others, run => tangled(edit run, calls, rarity)) == conventional
+  }
+}
