@@ -1,0 +1,42 @@
+// Runs the package on large tests, where anything quadratic in it would take far too long.
+import shakeout { Options, Run, Swap, Variation }
+
+const item_count = 200_000
+const call_count = 50_000
+
+data Unexpected { got: Text }
+
+fn numbers() -> List<Int> { List.filled_by(item_count, n => n) }
+
+fn expect_swap(swap: Swap, call: Size, test_case: fn(edit Run) -> Bool) {
+  verdict = shakeout.investigate(test_case)
+  :depends(finding) = verdict else fail Unexpected { got: "no finding" }
+  if finding.was_cut_short or finding.variations != [Variation { site: "a", call, swaps: [swap] }] {
+    fail Unexpected { got: "{finding}" }
+  }
+}
+
+fn has_legal_answers(edit run: Run) -> Bool {
+  listed = run.stable_listing("set", numbers())
+  sorted = run.sorted_by("sort", listed, n => n % 100)
+  ids = Set.of(List.filled_by(call_count, _ => run.fresh_id("id")))
+  listed == run.stable_listing("set", numbers())
+    and sorted.is_sorted_by(n => n % 100)
+    and sorted.sorted() == numbers()
+    and ids.size == call_count
+}
+
+fn main() {
+  expect_swap(Swap { first: 31_415, second: 161_803 }, 1, run => {
+    run.listing("a", numbers()).first_where(n => n == 31_415 or n == 161_803) == 31_415
+  })
+
+  expect_swap(Swap { first: 0, second: 1 }, 27_183, run => {
+    ids = List.filled_by(call_count, _ => run.fresh_id("a"))
+    ids[27_182] < ids[27_183]
+  })
+
+  if not shakeout.check(Options { runs: 10 }, has_legal_answers) {
+    fail Unexpected { got: "an illegal answer" }
+  }
+}
