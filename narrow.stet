@@ -69,11 +69,13 @@ fn amended(variations: [Variation], varied: Variation, swaps: [Swap]) -> List<Va
   })
 }
 
-// Makes each site conventional in turn, and leaves it so if the result still changes.
+// Makes sites conventional, and leaves them so if the result still changes. It ends by trying them
+// one at a time, but starts with batches, since names that come from data can make thousands.
 fn restore_sites(edit best: List<Variation>, attempt: Attempt) {
-  for site in sites_of(best) {
-    _ = adopt(edit best, best.filter(each => each.site != site), attempt)
-  }
+  _ = needed_parts(sites_of(best).keys(), rest => {
+    varied_sites = Set.of(rest)
+    adopt(edit best, best.filter(each => varied_sites.has(each.site)), attempt)
+  })
 }
 
 fn sites_of(variations: [Variation]) -> Set<Text> { Set.of(variations.map(each => each.site)) }

@@ -20,6 +20,14 @@ test "the one call that matters is found among many, in a few runs" {
   expect count <= 30
 }
 
+test "more sites than there are runs to spare can be narrowed" {
+  finding = finding_in(investigate(Options { max_narrowing_runs: 30 }, run => {
+    List.filled_by(1000, n => flip(edit run, "site {n}"))[617]
+  }))
+
+  expect finding.variations == [trade("site 617", 0, 1)] and not finding.was_cut_short
+}
+
 test "variations that only matter together are all kept" {
   finding = finding_in(investigate(run => {
     flips = ["a", "b", "c", "a", "b", "c"].map(site => flip(edit run, site))
