@@ -46,10 +46,12 @@ fn simplify(edit best: List<Variation>, attempt: Attempt) {
   // A simpler answer to one call can make another call's variation needless, or simpler too.
   loop {
     before = complexity(best)
+    was_one_call = best.size == 1
     for varied in copy best {
       simplify_swaps(varied.swaps, swaps => adopt(edit best, amended(best, varied, swaps), attempt))
     }
 
+    if was_one_call and complexity(best).0 == 1 { return }
     restore_calls(edit best, attempt)
     if complexity(best) >= before { return }
   }

@@ -54,13 +54,14 @@ fn tightened<E>(swap: Swap, is_enough: fn(Swap) -> Bool fails E) -> Swap fails E
   Swap { first, second }
 }
 
-// Given a distance that's enough, returns one that's 1, or is enough when one less isn't. It tries
-// 1 first, since that's so often the answer.
+// Given a distance that's enough, returns one that's 1, or is enough when one less isn't. It
+// doubles from 1 before it bisects, so as to find a short one even if some longer ones aren't
+// enough.
 fn shortest<E>(distance: Int, is_enough: fn(Int) -> Bool fails E) -> Int fails E {
   var too_short = 0, enough = distance
   while enough - too_short > 1 {
-    middle = if too_short == 0 { 1 } else { (too_short + enough) / 2 }
-    if is_enough(middle) { enough = middle } else { too_short = middle }
+    guess = min(max(2 * too_short, 1), (too_short + enough) / 2)
+    if is_enough(guess) { enough = guess } else { too_short = guess }
   }
 
   enough

@@ -78,3 +78,12 @@ test "a dependence on small identifiers is narrowed to the first that's too larg
   finding = finding_in(investigate(run => run.fresh_id("a") <= 0xffff))
   expect finding.variations == [trade("a", 0, 0xffff)]
 }
+
+test "a dependence on how identifiers sort as text is narrowed to 10" {
+  finding = finding_in(investigate(run => {
+    ids = List.filled_by(5, _ => run.fresh_id("a"))
+    "{ids[4]}" >= "4"
+  }))
+
+  expect finding.causes == ["a, call 5: identifier 10 was given in place of 5"]
+}
