@@ -13,3 +13,14 @@
 5. With no variations, I get the conventional answers.
 6. The variations in a report reproduce the failure, with everything else conventional.
 7. A test that relies only on what's promised is never reported.
+
+## Other rules
+- A stable collection that changes and then changes back gets its earlier order again.
+- Each site counts its own calls, from 1. A repeated stable listing counts as a call, though only the first can be varied.
+- A variation is made whole or not at all. If one of its swaps would make the answer illegal, the answer stays conventional.
+- A swap's positions count from 0 in the conventional answer: the listing, the sorted list, the tied candidates, or the queue of unused identifiers.
+- Varying an identifier makes it trade places with a later one, so that later call gets the earlier number.
+- The search jumps at most 2^30 identifiers ahead, so they fit in an i32 in any run that asks for fewer than 2^30.
+- A key that's NaN sorts last, ties with nothing, and is chosen only if every key is one.
+- A finding that reached `max_narrowing_runs` says so. It still reproduces, but may have more variations than it needs.
+- If the test fails during a replay, that failure is passed on, even if a variation went unused.

@@ -1,2 +1,76 @@
 # shakeout
-Varies what a contract leaves unspecified, such as iteration order and tie-breaking, and pinpoints the unpromised behavior that a test depends on.
+A test can pass by accident, because a map happens to iterate in insertion order or a sort happens to be stable. This Stet package varies what a contract leaves unspecified, and pinpoints the unpromised behavior that a test depends on.
+
+Add it with `stet add PATH/TO/shakeout local/shakeout`. Have your code ask a `Run` at each such moment, under a site name of your choosing, and pass `check` a function that returns the result.
+
+```stet
+import local/shakeout { Run }
+
+fn shortest(edit run: Run, names: [Text]) -> Text {
+  run.sorted_by("by size", names, name => name.size)[0]
+}
+
+test "Bo has the shortest name" {
+  expect shakeout.check(run => shortest(edit run, ["Ann", "Bo", "Cy"])) == "Bo"
+}
+```
+
+`check` runs the function with conventional answers, and then with other legal ones. If the result never changes, it returns it. Here it does change, so `check` restores all that it can, and fails with a `Finding`. The test runner shows its fields, and in a string it reads:
+
+```text
+The result depends on behavior that isn't promised.
+  At by size, call 1: Bo and Cy traded places.
+Conventionally, the test returned Bo.
+With that varied, it returned Cy.
+To replay it: [Variation { site: "by size", call: 1, swaps: [Swap { first: 0, second: 1 }] }]
+```
+
+Paste those variations into `replay` to debug that one run, with everything else conventional.
+
+```stet
+import local/shakeout { Swap, Variation }
+
+test "Cy is just as short" {
+  variations = [Variation { site: "by size", call: 1, swaps: [Swap { first: 0, second: 1 }] }]
+  expect shakeout.replay(variations, run => shortest(edit run, ["Ann", "Bo", "Cy"])) == "Cy"
+}
+```
+
+demo/main.stet is a whole program, which finds an accident, replays it and checks the fix.
+
+## What to ask a Run
+| Call | Conventional answer | Other answers |
+|-|-|-|
+| `listing(site, items)` | The given order | Any order, anew on each call |
+| `stable_listing(site, items)` | The given order | Any order, but one for the same items at that site throughout a run |
+| `sorted_by(site, items, key)`, `sorted_with(site, items, before)` | A stable sort | Ties in any order |
+| `choose(site, candidates)` | The first, or none if it's empty | Any candidate |
+| `min_by(site, items, key)`, `max_by(site, items, key)` | The first of the best | Any of the best |
+| `fresh_id(site)` | 1, 2, 3 and so on | Any positive number that the run hasn't given out |
+
+A stable listing's site names the collection, so use one name wherever it's listed. For a map, list its keys, since a changed value would count as a changed collection.
+
+Items, results and failures have to be `Shown`, so that a report can name them. To call your code with no varying, pass it a `Run.conventional()`.
+
+## Running a test
+| Call | What it does |
+|-|-|
+| `check(test)` | Returns the result, or fails with a `Finding` or `Unrepeatable`. |
+| `investigate(test)` | Does the same work, and returns `:steady`, `:depends` or `:unrepeatable`. A steady verdict lists the sites that were really varied. |
+| `replay(variations, test)` | Runs the test once. It fails with `UnusedVariation` if one no longer fits. |
+
+The first two can take `Options { runs: 100, seed: 0, max_narrowing_runs: 10_000 }` before the test. Those are the defaults. The first varied run reverses everything and the rest are random, so a steady verdict is evidence and not proof. One accident is reported at a time.
+
+The test is called many times, so it should start from fresh state. If its result changes by itself, and that's noticed, it's `Unrepeatable`. A failure in a varied run counts as a changed result, and one in the conventional run is passed on. A panic or a false `expect` stops everything before it can be narrowed. So return what you'd assert on, and wrap a step that may panic in `tasks.isolated`, after calling `sim.allow_panics`.
+
+## What's proved
+These hold whatever variations are searched for or replayed. The ones about items are checked for one record type, with an integer key (proved.stet), and are only tested for others.
+- A listing has exactly the items that it was given.
+- A sort has exactly its items, and is sorted.
+- A choice is one of the candidates, and is none only if there are none. `min_by` and `max_by` pick an item with the smallest or largest key.
+- A fresh identifier is positive, and differs from every other one of its run.
+- An unchanged collection's stable listings at one site agree, whatever is asked between them.
+
+It's checked on every call, by running the test again, that a finding's variations change the result with everything else conventional, and that the result changes back without them.
+
+The rest is only tested: the conventional answers, that the search finds a dependence, that a finding needs each of its variations, and the wording of reports. The largest tests have 200,000 items and 50,000 calls.
