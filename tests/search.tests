@@ -101,3 +101,28 @@ test "a result that changes by itself is unrepeatable even if nothing was varied
 
   expect verdict is :unrepeatable
 }
+
+// With no narrowing, the third run is the reversal, and the fourth confirms it. There the result
+// still differs, but the swap isn't made, so it can't be the cause.
+test "a variation isn't reported if the run that confirms it doesn't make it" {
+  (odd_site, odd_size) = each(("elsewhere", 2), ("a", 1))
+  var count = 0
+  verdict = investigate(Options { max_narrowing_runs: 0 }, run => {
+    count += 1
+    if count != 4 { return run.listing("a", [1, 2])[0] }
+    run.listing(odd_site, List.filled(odd_size, 9))[0]
+  })
+
+  expect verdict is :unrepeatable
+}
+
+test "variations aren't reported if the run that confirms them makes only some" {
+  var count = 0
+  verdict = investigate(Options { max_narrowing_runs: 0 }, run => {
+    count += 1
+    if count != 4 { _ = run.listing("sometimes", [1, 2]) }
+    run.listing("always", [1, 2])[0]
+  })
+
+  expect verdict is :unrepeatable
+}
