@@ -24,3 +24,4 @@
 - A key that's NaN sorts last, ties with nothing, and is chosen only if every key is one.
 - A finding that reached `max_narrowing_runs` says so. It still reproduces, but may have more variations than it needs.
 - If the test fails during a replay, that failure is passed on, even if a variation went unused.
+- A variation prints as code, in which a site's name has an escape for anything that isn't printable ASCII.

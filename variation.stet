@@ -8,6 +8,26 @@ pub data Swap { first: Size, second: Size } where first < second
 pub data Variation { site: Text, call: Size, swaps: List<Swap> }
   where call >= 1, not swaps.is_empty()
 
+// It prints as code, for pasting into a replay.
+Variation is Shown {
+  fn text(self) -> Text {
+    "Variation \{ site: {literal(@site)}, call: {@call}, swaps: {@swaps} }"
+  }
+}
+
+// Writes text as a string literal. A record's own printing won't do, since it leaves braces as they
+// are. Source code also refuses some look-alikes and invisible characters, so this keeps to ASCII.
+fn literal(text: Str) -> Text {
+  escaped = text.chars.map(char => match char {
+    '"' | '\\' | '{' | '}' => "\\{char}"
+    '\n' => "\\n"
+    ' '..='~' => "{char}"
+    else => "\\u\{{Int(char).to_radix(16, 1)}}"
+  })
+
+  "\"{escaped.join("")}\""
+}
+
 pub fn with_swaps<T>(take items: List<T>, swaps: [Swap]) -> List<T> {
   require swaps.all(swap => swap.second < items.size)
   claim is_permutation(result, old items)

@@ -47,3 +47,17 @@ test "a report says if it was cut short" {
   finding = finding_in(investigate(options, run => run.listing("names", names)[0]))
   expect "{finding}".contains("Narrowing stopped at max_narrowing_runs")
 }
+
+// test/paste.sh has the compiler read such lines.
+test "the line to replay escapes a site's name as code has to" {
+  (site, code) = each(
+    ("GET /users/\{id}", `"GET /users/\{id\}"`),
+    ("say \"a\\b\"\n", `"say \"a\\b\"\n"`),
+    ("\t\x7f \u{201c}é\u{202e}", `"\u{9}\u{7f} \u{201c}\u{e9}\u{202e}"`),
+  )
+
+  finding = finding_in(investigate(run => run.listing(site, names)[0]))
+  swaps = "[Swap \{ first: 0, second: 1 }]"
+  expect "{finding}".lines().last()
+    == "To replay it: [Variation \{ site: {code}, call: 1, swaps: {swaps} }]"
+}
