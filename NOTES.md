@@ -25,3 +25,4 @@
 - A finding that reached `max_narrowing_runs` says so. It still reproduces, but may have more variations than it needs.
 - If the test fails during a replay, that failure is passed on, even if a variation went unused.
 - A variation prints as code, in which a site's name has an escape for anything that isn't printable ASCII.
+- Two results that each hold a NaN are the same if they print alike, apart from the order of a Map's or a Set's entries.

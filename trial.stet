@@ -1,5 +1,6 @@
 // Runs a test under a plan, and compares the outcome with the conventional result.
 import ./journal { Journal }
+import ./likeness { is_same_result }
 import ./run as runs { Run }
 import ./variation { Variation }
 
@@ -17,7 +18,7 @@ pub fn run_trial<R: Equal + Shown + Owned, E: Shown>(
 }
 
 fn difference<R: Equal + Shown>(outcome: R, conventional: R) -> Text? {
-  if outcome == conventional { none } else { "returned {outcome}" }
+  if is_same_result(outcome, conventional) { none } else { "returned {outcome}" }
 }
 
 // Returns the variations that were made, if the result changed.
