@@ -2,6 +2,7 @@
 // swaps that the plan proposes, if they keep it legal.
 import ./ids { Ids }
 import ./journal { Journal }
+import ./order { precedes, tie }
 import ./plan { follow }
 import ./variation { Swap, with_swaps }
 
@@ -87,10 +88,8 @@ pub fn Run.sorted_with<T: Shown>(
   claim if is_strict_weak_order(old items, before) { result.sorted(before) }
 
   var sorted = take items
-  sorted.sort_with(before)
-
-  // A tie is false both ways, or true both ways if the caller compares with `<=`.
-  @reorder_ties(site, edit sorted, (a, b) => before(a, b) == before(b, a))
+  sorted.sort_with((a, b) => precedes(a, b, before))
+  @reorder_ties(site, edit sorted, (a, b) => tie(a, b, before))
   sorted
 }
 

@@ -42,3 +42,9 @@ test "ties are varied even if the comparison is <=" {
     and steady.result == [3, 3, 4, 4, 5]
     and steady.varied_sites == ["size"]
 }
+
+test "a conventional sort is stable even if the comparison is <=" (items: List<u8>) {
+  var run = Run.conventional()
+  expect run.sorted_with("a", items, (a, b) => a % 3 <= b % 3) == items.sorted_by(n => n % 3)
+  expect run.sorted_with("a", [1, 2, 3, 4], (a, b) => a % 2 <= b % 2) == [2, 4, 1, 3]
+}
