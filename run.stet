@@ -2,7 +2,7 @@
 // swaps that the plan proposes, if they keep it legal.
 import ./ids { Ids }
 import ./journal { Journal }
-import ./order { precedes, tie }
+import ./order { mend_order, pass_only_ties, precedes, tie }
 import ./plan { follow }
 import ./variation { Swap, with_swaps }
 
@@ -78,19 +78,36 @@ pub fn Run.sorted_by<T: Shown, K: Ordered>(
 }
 
 // Like `sorted_by`, but `before(a, b)` says whether a has to come before b.
+//
+// In a list of up to `max_checked_size` items, that can be any rule that has no cycle, since each
+// pair is compared. A longer list needs what any fast sort does, a strict weak order: if a ties
+// with b and b with c, then a ties with c. "Divides" isn't one, and nor is `<` if there's a NaN.
 pub fn Run.sorted_with<T: Shown>(
   edit self,
   site: Str,
   take items: List<T>,
   before: fn(T, T) -> Bool,
+  max_checked_size: Size = 100,
 ) -> List<T> {
   claim is_permutation(result, old items)
   claim if is_strict_weak_order(old items, before) { result.sorted(before) }
 
   var sorted = take items
   sorted.sort_with((a, b) => precedes(a, b, before))
-  @reorder_ties(site, edit sorted, (a, b) => tie(a, b, before))
-  sorted
+  if sorted.size > max_checked_size {
+    @reorder_ties(site, edit sorted, (a, b) => tie(a, b, before))
+    return sorted
+  }
+
+  mend_order(edit sorted, before)
+  swaps = @journal.ask(
+    site,
+    :order(group_sizes(sorted, (a, b) => tie(a, b, before))),
+    at => "{sorted[at]}",
+    swaps => pass_only_ties(sorted, swaps, before),
+  )
+
+  with_swaps(sorted, swaps)
 }
 
 // Picks one of several equally good candidates, or returns none if there are none. The conventional
