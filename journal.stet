@@ -3,17 +3,23 @@ import ./explain { explain }
 import ./plan { Plan, Question }
 import ./variation { Swap, Variation }
 
-// Printing items is slow, so `explanations` is only filled in if `is_explaining`.
+// Printing items is slow, so `explanations` is only filled in if `is_explaining`. Checking each
+// pair that a swap overturns is slow too, so for a long sort that's only done if `is_careful`.
 pub type Journal {
   plan: Plan,
   is_explaining: Bool,
+  pub readonly is_careful: Bool,
   call_counts: Map<Text, Size> = Map(),
   pub readonly variations: List<Variation> = [],
   pub readonly explanations: List<Text> = [],
 }
 
-pub fn Journal.new(take plan: Plan, is_explaining: Bool = false) -> Journal {
-  Journal { plan, is_explaining }
+pub fn Journal.new(
+  take plan: Plan,
+  is_explaining: Bool = false,
+  is_careful: Bool = false,
+) -> Journal {
+  Journal { plan, is_explaining, is_careful }
 }
 
 // Counts a call, and returns the swaps to make in its answer. These are all that the plan proposes,

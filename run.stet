@@ -82,6 +82,7 @@ pub fn Run.sorted_by<T: Shown, K: Ordered>(
 // In a list of up to `max_checked_size` items, that can be any rule that has no cycle, since each
 // pair is compared. A longer list needs what any fast sort does, a strict weak order: if a ties
 // with b and b with c, then a ties with c. "Divides" isn't one, and nor is `<` if there's a NaN.
+// Without one it may come out unsorted, but no variation that unsorts it is reported or replayed.
 pub fn Run.sorted_with<T: Shown>(
   edit self,
   site: Str,
@@ -94,12 +95,13 @@ pub fn Run.sorted_with<T: Shown>(
 
   var sorted = take items
   sorted.sort_with((a, b) => precedes(a, b, before))
-  if sorted.size > max_checked_size {
+  if sorted.size <= max_checked_size {
+    mend_order(edit sorted, before)
+  } else if not @journal.is_careful {
     @reorder_ties(site, edit sorted, (a, b) => tie(a, b, before))
     return sorted
   }
 
-  mend_order(edit sorted, before)
   swaps = @journal.ask(
     site,
     :order(group_sizes(sorted, (a, b) => tie(a, b, before))),

@@ -89,9 +89,20 @@ pub fn investigate<R: Equal + Shown + Owned, E: Shown>(
     return :unrepeatable
   }
 
+  find_cause(options, conventional, is_careful: false, test_case)
+}
+
+// Searches for a change and narrows it. For speed, a long sort is first taken to have a strict weak
+// order. If the change turns out to come from leaving one unsorted, this starts again with care.
+fn find_cause<R: Equal + Shown + Owned, E: Shown>(
+  options: Options,
+  take conventional: R,
+  is_careful: Bool,
+  test_case: fn(edit Run) -> R fails E,
+) -> Verdict<R> {
   var varied_sites = Set<Text>()
   var found = search(options.runs, options.seed, plan => {
-    trial = run_trial(Journal(plan), conventional, test_case)
+    trial = run_trial(Journal(plan, is_careful: is_careful), conventional, test_case)
     for each in trial.journal.variations { varied_sites.add(each.site) }
     trial.culprits()
   }) else return :steady(Steady { result: conventional, varied_sites: varied_sites.keys() })
@@ -100,12 +111,28 @@ pub fn investigate<R: Equal + Shown + Owned, E: Shown>(
   narrow(edit found, options.runs, options.seed, plan => {
     if runs_left == 0 { fail OutOfRuns {} }
     runs_left -= 1
-    run_trial(Journal(plan), conventional, test_case).culprits()
+    run_trial(Journal(plan, is_careful: is_careful), conventional, test_case).culprits()
   }) catch OutOfRuns(_) {
     was_cut_short = true
   }
 
-  :depends(confirm(found, was_cut_short, conventional, test_case) else return :unrepeatable)
+  if confirm(found, was_cut_short, conventional, test_case) is some(finding) {
+    return :depends(finding)
+  }
+
+  if is_careful or not unsorts(found, conventional, test_case) { return :unrepeatable }
+  find_cause(options, conventional, is_careful: true, test_case)
+}
+
+// Whether these variations only fit if long sorts aren't checked with care.
+fn unsorts<R: Equal + Shown + Owned, E: Shown>(
+  variations: [Variation],
+  conventional: R,
+  test_case: fn(edit Run) -> R fails E,
+) -> Bool {
+  quick = run_trial(Journal(follow(variations)), conventional, test_case)
+  careful = run_trial(Journal(follow(variations), is_careful: true), conventional, test_case)
+  quick.journal.variations == variations and careful.journal.variations != variations
 }
 
 // Returns a finding only if these variations all fit and change the result, with everything else
@@ -116,7 +143,8 @@ fn confirm<R: Equal + Shown + Owned, E: Shown>(
   conventional: R,
   test_case: fn(edit Run) -> R fails E,
 ) -> Finding? {
-  trial = run_trial(Journal(follow(variations), is_explaining: true), conventional, test_case)
+  journal = Journal(follow(variations), is_explaining: true, is_careful: true)
+  trial = run_trial(journal, conventional, test_case)
   varied = try trial.change
   if variations.is_empty() or trial.journal.variations != variations { return none }
   if run_trial(Journal(follow([])), conventional, test_case).change is not none { return none }
@@ -137,7 +165,7 @@ UnusedVariation is Shown {
 // date can't pass for a fix.
 pub fn replay<R: Owned, E>(variations: [Variation], test_case: fn(edit Run) -> R fails E) -> R
     fails E | UnusedVariation {
-  var run = runs.start(Journal(follow(variations)))
+  var run = runs.start(Journal(follow(variations), is_careful: true))
   outcome = test_case(edit run)
   made = Set.of(runs.finish(run).variations)
   if variations.first_where(each => not made.has(each)) is some(unused) {

@@ -19,16 +19,24 @@ fn expect_swap(swap: Swap, call: Size, test_case: fn(edit Run) -> Bool) {
 fn has_legal_answers(edit run: Run) -> Bool {
   listed = run.stable_listing("set", numbers())
   sorted = run.sorted_by("sort", listed, n => n % 100)
+  compared = run.sorted_with("compare", listed, (a, b) => a % 2 < b % 2)
   ids = Set.of(List.filled_by(call_count, _ => run.fresh_id("id")))
   listed == run.stable_listing("set", numbers())
     and sorted.is_sorted_by(n => n % 100)
     and sorted.sorted() == numbers()
+    and compared.is_sorted_by(n => n % 2)
+    and compared.sorted() == numbers()
     and ids.size == call_count
 }
 
 fn main() {
   expect_swap(Swap { first: 31_415, second: 161_803 }, 1, run => {
     run.listing("a", numbers()).first_where(n => n == 31_415 or n == 161_803) == 31_415
+  })
+
+  expect_swap(Swap { first: 15_707, second: 80_901 }, 1, run => {
+    sorted = run.sorted_with("a", numbers(), (a, b) => a % 2 < b % 2)
+    sorted.first_where(n => n == 31_414 or n == 161_802) == 31_414
   })
 
   expect_swap(Swap { first: 0, second: 1 }, 27_183, run => {

@@ -104,3 +104,56 @@ test "so does each answer of a replay" (tasks: Tasks, links: Pairs, wishes: Pair
     expect schedules(edit run, tasks, links)
   }) catch UnusedVariation(_) {}
 }
+
+// Too long to have each pair compared in every run. The only rule is that 30 comes before 170.
+fn long_order(edit run: Run) -> List<Int> {
+  run.sorted_with("a", List.filled_by(200, n => n), (a, b) => a == 30 and b == 170)
+}
+
+fn comes_before(a: Int, b: Int, order: [Int]) -> Bool {
+  order.first_where(n => n == a or n == b) == a
+}
+
+test "a replay can't unsort a long list" {
+  expect replay([trade("a", 30, 171)], long_order) fails UnusedVariation { .. }
+  expect replay([trade("a", 30, 169)], long_order)[169] == 30
+}
+
+test "a test that asks only for a long list's partial order isn't reported" {
+  options = Options { runs: 20, max_narrowing_runs: each(0, 10_000) }
+  expect check(options, run => comes_before(30, 170, long_order(edit run)))
+}
+
+test "a real cause is still found after one that unsorted a long list" {
+  seed = each(0..5)
+  finding = finding_in(investigate(Options { seed }, run => {
+    is_sorted = comes_before(30, 170, long_order(edit run))
+    (is_sorted, run.listing("b", List.filled_by(20, n => n))[0] == 7)
+  }))
+
+  expect finding.variations == [trade("b", 0, 7)]
+}
+
+test "a list that was sorted is never reported for being unsorted" (
+  tasks: Tasks,
+  links: Pairs,
+  seed: Int,
+) {
+  given = tasks.map(task => Int(task)).sorted()
+  expect check(Options { runs: 20, seed }, run => {
+    order = run.sorted_with("a", given, (a, b) => is_linked(a, b, links), max_checked_size: 0)
+    obeys(order, (a, b) => is_linked(a, b, links))
+  })
+}
+
+// No two neighbors in 0, 1, 2 and so on break this, so a fast sort would leave them as they are.
+fn two_before_zero(a: Int, b: Int) -> Bool { b == 0 and a == 2 }
+
+test "each pair is compared in a list of up to max_checked_size, which is 100 by default" {
+  var run = Run.conventional()
+  expect obeys(run.sorted_with("a", List.filled_by(100, n => n), two_before_zero), two_before_zero)
+  expect obeys(
+    run.sorted_with("a", List.filled_by(300, n => n), two_before_zero, 300),
+    two_before_zero,
+  )
+}
