@@ -89,39 +89,33 @@ pub fn investigate<R: Equal + Shown + Owned, E: Shown>(
     return :unrepeatable
   }
 
-  find_cause(options, conventional, is_careful: false, test_case)
-}
+  // For speed, a long sort is first taken to have a strict weak order. If a change turns out to
+  // come from leaving one unsorted, the search starts again with care.
+  for is_careful in [false, true] {
+    var varied_sites = Set<Text>()
+    var found = search(options.runs, options.seed, plan => {
+      trial = run_trial(Journal(plan, is_careful: is_careful), conventional, test_case)
+      for each in trial.journal.variations { varied_sites.add(each.site) }
+      trial.culprits()
+    }) else return :steady(Steady { result: conventional, varied_sites: varied_sites.keys() })
 
-// Searches for a change and narrows it. For speed, a long sort is first taken to have a strict weak
-// order. If the change turns out to come from leaving one unsorted, this starts again with care.
-fn find_cause<R: Equal + Shown + Owned, E: Shown>(
-  options: Options,
-  take conventional: R,
-  is_careful: Bool,
-  test_case: fn(edit Run) -> R fails E,
-) -> Verdict<R> {
-  var varied_sites = Set<Text>()
-  var found = search(options.runs, options.seed, plan => {
-    trial = run_trial(Journal(plan, is_careful: is_careful), conventional, test_case)
-    for each in trial.journal.variations { varied_sites.add(each.site) }
-    trial.culprits()
-  }) else return :steady(Steady { result: conventional, varied_sites: varied_sites.keys() })
+    var runs_left = options.max_narrowing_runs, was_cut_short = false
+    narrow(edit found, options.runs, options.seed, plan => {
+      if runs_left == 0 { fail OutOfRuns {} }
+      runs_left -= 1
+      run_trial(Journal(plan, is_careful: is_careful), conventional, test_case).culprits()
+    }) catch OutOfRuns(_) {
+      was_cut_short = true
+    }
 
-  var runs_left = options.max_narrowing_runs, was_cut_short = false
-  narrow(edit found, options.runs, options.seed, plan => {
-    if runs_left == 0 { fail OutOfRuns {} }
-    runs_left -= 1
-    run_trial(Journal(plan, is_careful: is_careful), conventional, test_case).culprits()
-  }) catch OutOfRuns(_) {
-    was_cut_short = true
+    if confirm(found, was_cut_short, conventional, test_case) is some(finding) {
+      return :depends(finding)
+    }
+
+    if not unsorts(found, conventional, test_case) { break }
   }
 
-  if confirm(found, was_cut_short, conventional, test_case) is some(finding) {
-    return :depends(finding)
-  }
-
-  if is_careful or not unsorts(found, conventional, test_case) { return :unrepeatable }
-  find_cause(options, conventional, is_careful: true, test_case)
+  :unrepeatable
 }
 
 // Whether these variations only fit if long sorts aren't checked with care.
