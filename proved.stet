@@ -1,6 +1,7 @@
 // This file is only here for its proofs. A generic function's claims are proved for the types and
 // closures that it's called with, so these functions call each one as a user would. A law about
 // several calls is a function that makes them.
+import ./order { has_cycle, is_stuck }
 import ./run { Run }
 
 pub data Player { name: Text, score: u32 }
@@ -29,6 +30,55 @@ pub fn highest_first(edit run: Run, site: Str, players: [Player]) -> List<Player
   claim every i in 1..result.size { result[i - 1].score >= result[i].score }
 
   run.sorted_with(site, players, (a, b) => a.score > b.score)
+}
+
+pub fn lowest_first_or_equal(edit run: Run, site: Str, players: [Player]) -> List<Player> {
+  claim is_permutation(result, players)
+  claim every i in 1..result.size { result[i - 1].score <= result[i].score }
+
+  run.sorted_with(site, players, (a, b) => a.score <= b.score)
+}
+
+// Only the pairs that are linked have an order. That can be any rule without a cycle, since such a
+// rule can always be given scores that rise along its links.
+pub fn linked_first(
+  edit run: Run,
+  site: Str,
+  players: [Player],
+  links: [(Player, Player)],
+  max_checked_size: Size,
+) -> List<Player> {
+  claim is_permutation(result, players)
+  claim if players.size <= max_checked_size {
+    every i in 0..result.size {
+      every j in 0..i { not is_linked(result[i], result[j], links) }
+    }
+  }
+
+  proof has_no_cycle(players, links)
+  run.sorted_with(site, players, (a, b) => is_linked(a, b, links), max_checked_size)
+}
+
+inline fn is_linked(a: Player, b: Player, links: [(Player, Player)]) -> Bool {
+  a.score < b.score and links.has((a, b))
+}
+
+proof fn has_no_cycle(players: [Player], links: [(Player, Player)]) {
+  claim not has_cycle(players, (a, b) => is_linked(a, b, links))
+
+  prove every order: List<Player> {
+    every start in 0..order.size { not is_stuck(order, start, (a, b) => is_linked(a, b, links)) }
+  } by {
+    lowest_is_free(order, start, links)
+  }
+}
+
+proof fn lowest_is_free(order: [Player], start: Int, links: [(Player, Player)]) {
+  require 0 <= start < order.size
+  claim not is_stuck(order, start, (a, b) => is_linked(a, b, links))
+
+  lowest = start + (order[start..].find_min_by(player => player.score) else 0)
+  prove every j in start..order.size { order[lowest].score <= order[j].score }
 }
 
 pub fn any_player(edit run: Run, site: Str, players: [Player]) -> Player? {

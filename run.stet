@@ -2,7 +2,7 @@
 // swaps that the plan proposes, if they keep it legal.
 import ./ids { Ids }
 import ./journal { Journal }
-import ./order { mend_order, pass_only_ties, precedes, tie }
+import ./order { has_cycle, is_in_order, is_weak_order, mend_order, pass_only_ties, precedes, tie }
 import ./plan { follow }
 import ./variation { Swap, with_swaps }
 
@@ -91,14 +91,29 @@ pub fn Run.sorted_with<T: Shown>(
   max_checked_size: Size = 100,
 ) -> List<T> {
   claim is_permutation(result, old items)
+  claim if is_weak_order(old items, before) { is_in_order(result, before) }
   claim if is_strict_weak_order(old items, before) { result.sorted(before) }
+  claim if (old items).size <= max_checked_size and not has_cycle(old items, before) {
+    is_in_order(result, before)
+  }
 
   var sorted = take items
   sorted.sort_with((a, b) => precedes(a, b, before))
+  prove if is_strict_weak_order(old items, before) { is_weak_order(old items, before) }
+  prove if is_weak_order(old items, before) { is_in_order(sorted, before) }
+  prove if is_weak_order(old items, before) { is_weak_order(sorted, before) }
   if sorted.size <= max_checked_size {
     mend_order(edit sorted, before)
+    prove is_permutation(sorted, old items)
+    prove is_in_order(sorted, before) or has_cycle(old items, before)
   } else if not @journal.is_careful {
+    spec conventional = sorted
+    prove if is_weak_order(sorted, before) { is_transitive(sorted, (a, b) => tie(a, b, before)) }
     @reorder_ties(site, edit sorted, (a, b) => tie(a, b, before))
+    prove if is_weak_order(conventional, before) and is_in_order(conventional, before) {
+      is_in_order(sorted, before)
+    }
+
     return sorted
   }
 
@@ -201,11 +216,27 @@ inline fn Run.reorder_ties<T: Shown>(
   )
 
   for swap in swaps {
-    invariant every i in 0..items.size {
-      identical(items[i], (old items)[i]) or are_tied(items[i], (old items)[i])
+    invariant is_permutation(items, old items)
+    invariant if is_transitive(old items, are_tied) {
+      every i in 0..items.size {
+        identical(items[i], (old items)[i]) or are_tied(items[i], (old items)[i])
+      }
     }
 
     items.swap(swap.first, swap.second)
+  }
+}
+
+// Whether two items tie whenever they both tie with a third.
+spec fn is_transitive<T: Exact>(items: [T], are_tied: fn(T, T) -> Bool) -> Bool {
+  every a in items {
+    every b in items {
+      every c in items {
+        if are_tied(a, b) and (are_tied(b, c) or are_tied(c, b)) {
+          are_tied(a, c) and are_tied(c, a)
+        }
+      }
+    }
   }
 }
 

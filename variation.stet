@@ -31,8 +31,26 @@ fn literal(text: Str) -> Text {
 pub fn with_swaps<T>(take items: List<T>, swaps: [Swap]) -> List<T> {
   require swaps.all(swap => swap.second < items.size)
   claim is_permutation(result, old items)
+  claim identical(result, after_swaps(old items, swaps))
 
   var swapped = take items
-  for swap in swaps { swapped.swap(swap.first, swap.second) }
+  for done, swap in swaps {
+    invariant identical(swapped, after_swaps(old items, swaps[..done]))
+
+    swapped.swap(swap.first, swap.second)
+  }
+
   swapped
+}
+
+// The list that these swaps make. One that's out of range does nothing.
+pub spec fn after_swaps<T: Exact>(items: [T], swaps: [Swap]) -> [T] {
+  claim result.size == items.size
+
+  last = swaps.last() else return items
+  earlier = after_swaps(items, swaps[..swaps.size - 1])
+  if last.second >= items.size { return earlier }
+  earlier
+    .with_item_at(last.first, earlier[last.second])
+    .with_item_at(last.second, earlier[last.first])
 }
