@@ -36,3 +36,6 @@ pub fn Ids.issue(edit self, distance: Size) -> Int {
 pub spec fn Ids.is_unused(self, id: Int) -> Bool {
   (id > @issued and not @moved.has(id)) or any _, moved_id in @moved { moved_id == id }
 }
+
+// Whether the queue is still in its first order.
+pub spec fn Ids.is_conventional(self) -> Bool { @moved.is_empty() }

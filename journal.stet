@@ -41,6 +41,8 @@ pub fn Journal.ask(
   swaps
 }
 
+pub spec fn Journal.is_conventional(self) -> Bool { @plan.is_conventional() }
+
 pub fn Journal.count_call(edit self, site: Str) -> Size {
   edit count = @call_counts.get_or_insert(site, 0)
   count += 1

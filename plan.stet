@@ -22,12 +22,19 @@ pub fn follow(variations: [Variation]) -> Plan {
 }
 
 pub fn Plan.propose(edit self, site: Str, call: Size, question: Question) -> List<Swap> {
+  claim if (old self).is_conventional() { result.is_empty() and @is_conventional() }
+
   match edit self {
     :following(swaps_by_call) => swaps_by_call.swap_remove((site, call)) else []
     :reversing => reversal(question)
     :shuffling(rng) => shuffle(question, edit rng)
     :only_at(sites, plan) => if sites.has(site) { plan.propose(site, call, question) } else { [] }
   }
+}
+
+// Whether it has nothing to propose.
+pub spec fn Plan.is_conventional(self) -> Bool {
+  self is :following(swaps_by_call) and swaps_by_call.is_empty()
 }
 
 // The opposite of the conventional answer, which puts every two items the other way around.

@@ -161,3 +161,70 @@ pub fn list_twice(edit run: Run, site: Str, players: [Player], between: [Call]) 
 
   run.stable_listing(site, players) == first
 }
+
+// A run with no variations that has already answered some calls.
+fn conventional_after(earlier: [Call]) -> Run {
+  claim result.is_conventional(earlier.count(call => call.kind == :fresh_id))
+
+  var run = Run.conventional()
+  for at, call in earlier {
+    invariant run.is_conventional(earlier[..at].count(each => each.kind == :fresh_id))
+
+    make_call(edit run, call)
+  }
+
+  run
+}
+
+// With no variations, listings are in the given order.
+pub fn conventional_listing(
+  earlier: [Call],
+  site: Str,
+  players: [Player],
+  is_stable: Bool,
+) -> List<Player> {
+  claim result == players
+
+  var run = conventional_after(earlier)
+  if is_stable { run.stable_listing(site, players) } else { run.listing(site, players) }
+}
+
+// With no variations, sorts are stable.
+pub fn conventional_sort(
+  earlier: [Call],
+  site: Str,
+  players: [Player],
+  has_key: Bool,
+) -> List<Player> {
+  claim keeps_ties(result, players, (a, b) => a.score < b.score)
+
+  var run = conventional_after(earlier)
+  if has_key { return run.sorted_by(site, players, player => player.score) }
+  run.sorted_with(site, players, (a, b) => a.score < b.score)
+}
+
+// With no variations, a choice is the first candidate, or the first of the best.
+pub fn conventional_choices(
+  earlier: [Call],
+  site: Str,
+  players: [Player],
+) -> (Player?, Player?, Player?) {
+  claim result.0 == players.first()
+  claim result.1 == players.min_by(player => player.score)
+  claim result.2 == players.max_by(player => player.score)
+
+  var run = conventional_after(earlier)
+  (
+    run.choose(site, players),
+    run.min_by(site, players, player => player.score),
+    run.max_by(site, players, player => player.score),
+  )
+}
+
+// With no variations, identifiers count up from 1.
+pub fn conventional_id(earlier: [Call], site: Str) -> Int {
+  claim result == earlier.count(call => call.kind == :fresh_id) + 1
+
+  var run = conventional_after(earlier)
+  run.fresh_id(site)
+}

@@ -20,6 +20,14 @@ type Collection { site: Text, items: List<Text> }
 // Returns a run whose answers are all conventional, for calling your code without any varying.
 pub fn Run.conventional() -> Run { start(Journal(follow([]))) }
 
+// Whether a run that has given out this many identifiers will only give conventional answers.
+pub spec fn Run.is_conventional(self, id_count: Int) -> Bool {
+  @journal.is_conventional()
+    and @ids.is_conventional()
+    and @ids.issued == id_count
+    and every _, swaps in @stable_orders { swaps.is_empty() }
+}
+
 // These two aren't methods, since the package's users can call all of those.
 pub fn start(take journal: Journal) -> Run { Run { journal } }
 
