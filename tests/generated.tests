@@ -1,5 +1,6 @@
 // Tries the package's rules on generated tests, each of which is a list of calls.
 import shakeout { Options, Run, Swap, UnusedVariation, Variation, check, investigate, replay }
+import ./helpers { finding_in }
 
 type Site = a | b  // With only two, calls often share a site.
 
@@ -136,4 +137,56 @@ test "a finding reproduces, and needs each of its variations" (calls: Calls, see
     others = finding.variations.filter(other => other != dropped)
     expect result_with(others, run => tangled(edit run, calls, rarity)) == conventional
   }
+}
+
+test "a finding reproduces wherever narrowing is cut short" (calls: Calls, seed: Int) {
+  options = Options { runs: 30, seed, max_narrowing_runs: each(0, 1, 2, 5, 12) }
+  verdict = investigate(options, run => tangled(edit run, calls, 2))
+  expect verdict is not :unrepeatable
+  :depends(finding) = verdict else return
+
+  expect finding.conventional == "returned {replay([], run => tangled(edit run, calls, 2))}"
+  expect finding.varied
+    == "returned {replay(finding.variations, run => tangled(edit run, calls, 2))}"
+}
+
+// Only a random run picks the middle candidate. That run is reported whole, with no narrowing.
+test "a replay gives every answer that the reported run got" (calls: Calls, seed: Int) {
+  var reported = List<(Call, List<Int>)>()
+  verdict = investigate(Options { seed, max_narrowing_runs: 0 }, run => {
+    answers = answer_all(edit run, calls)
+    is_odd = run.choose("coin", [0, 1, 2]) == 1
+    if is_odd and reported.is_empty() { reported = answers }
+    is_odd
+  })
+
+  replayed = replay(finding_in(verdict).variations, run => {
+    answers = answer_all(edit run, calls)
+    _ = run.choose("coin", [0, 1, 2])
+    answers
+  })
+
+  expect replayed == reported
+}
+
+const odd_keys: List<F64> = [0.0 / 0.0, -0.0, 0.0, 1.5, 0.0 / 0.0, -1.0 / 0.0, 1.5, 1.0 / 0.0, -2.0]
+
+test "answers stay legal with keys that are NaN, infinite or zero" (items: Items, seed: Int) {
+  given = items.map(item => Int(item))
+  numbers = given.map(at => odd_keys[at]).filter(key => not key.is_nan()).sorted()
+  _ = investigate(Options { runs: 10, seed }, run => {
+    sorted = run.sorted_by("sort", given, at => odd_keys[at])
+    expect sorted.sorted() == given.sorted()
+    expect sorted[..numbers.size].map(at => odd_keys[at]) == numbers
+
+    compared = run.sorted_with("compare", given, (a, b) => odd_keys[a] < odd_keys[b])
+    expect compared.sorted() == given.sorted()
+    expect compared.map(at => odd_keys[at]).filter(key => not key.is_nan()) == numbers
+
+    least = run.min_by("min", given, at => odd_keys[at]).map(at => odd_keys[at])
+    most = run.max_by("max", given, at => odd_keys[at]).map(at => odd_keys[at])
+    expect (least is none) == given.is_empty() and (most is none) == given.is_empty()
+    expect numbers.is_empty() or (least == numbers.first() and most == numbers.last())
+    true
+  })
 }

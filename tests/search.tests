@@ -1,5 +1,5 @@
-import shakeout { Options, Run, investigate, replay }
-import ./helpers { finding_in }
+import shakeout { Options, Run, check, investigate, replay }
+import ./helpers { finding_in, trade }
 
 data Refused { name: Text }
 
@@ -125,4 +125,35 @@ test "variations aren't reported if the run that confirms them makes only some" 
   })
 
   expect verdict is :unrepeatable
+}
+
+test "a replay passes on the test's failure, even if a variation went unused" {
+  expect replay([trade("typo", 0, 1)], run => admit_only("bo", edit run)) fails Refused {
+    name: "ann",
+  }
+}
+
+test "random runs give out identifiers that are close together, and ones that are far apart" {
+  var seen = Set<Int>()
+  _ = investigate(run => {
+    seen.add(run.fresh_id("a"))
+    true
+  })
+
+  expect seen.any(id => 1 < id < 100) and seen.any(id => 1_000_000 < id < 1 << 30)
+}
+
+test "check uses its options, and the defaults are the documented ones" {
+  expect Options {} == Options { runs: 100, seed: 0, max_narrowing_runs: 10_000 }
+
+  options = Options { runs: 7, seed: 3 }
+  var checked = List<Int>(), investigated = List<Int>()
+  _ = check(options, run => note_id(edit run, edit checked))
+  _ = investigate(options, run => note_id(edit run, edit investigated))
+  expect checked == investigated and checked.size == 2 + 7
+}
+
+fn note_id(edit run: Run, edit seen: List<Int>) -> Bool {
+  seen.push(run.fresh_id("a"))
+  true
 }
