@@ -72,3 +72,29 @@ test "a site isn't blamed for just shifting another site's calls" {
   finding = finding_in(investigate(Options { seed }, run => seat_of_cy(edit run) == "middle"))
   expect finding.variations == [trade("seat", 0, 1, call: 3)]
 }
+
+fn digit(edit run: Run, site: Str) -> Int {
+  run.choose(site, List.filled_by(10, n => n)) else panic("there are digits")
+}
+
+test "two calls that are both needed are each narrowed" {
+  (other_site, other_call) = each(("a", 2), ("b", 1))
+  finding =
+    finding_in(investigate(run => digit(edit run, "a") >= 3 and digit(edit run, other_site) >= 6))
+  expect finding.variations == [trade("a", 0, 3), trade(other_site, 0, 6, call: other_call)]
+}
+
+test "a call is narrowed again once a later one is simpler" {
+  finding = finding_in(investigate(run => digit(edit run, "a") >= digit(edit run, "b") >= 2))
+  expect finding.variations == [trade("a", 0, 2), trade("b", 0, 2)]
+}
+
+test "a variation is dropped once its call is no longer made, even if narrowing stops there" {
+  options = Options { max_narrowing_runs: each(0..12) }
+  verdict = investigate(options, run => {
+    if flip(edit run, "door") { _ = flip(edit run, "behind") }
+    flip(edit run, "coin")
+  })
+
+  expect verdict is :depends(_)
+}

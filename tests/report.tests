@@ -1,5 +1,5 @@
-import shakeout { Finding, Options, Run, Unrepeatable, check, investigate }
-import ./helpers { finding_in }
+import shakeout { Finding, Options, Run, Unrepeatable, UnusedVariation, check, investigate, replay }
+import ./helpers { finding_in, trade }
 
 const names: List<Text> = ["ann", "bo", "cy"]
 
@@ -60,4 +60,32 @@ test "the line to replay escapes a site's name as code has to" {
   swaps = "[Swap \{ first: 0, second: 1 }]"
   expect "{finding}".lines().last()
     == "To replay it: [Variation \{ site: {code}, call: 1, swaps: {swaps} }]"
+}
+
+test "trading the items that a cause names gives the varied listing" {
+  seed = each(0..20)
+  letters: List<Text> = ["a", "b", "c", "d", "e", "f"]
+  options = Options { seed, max_narrowing_runs: 0 }
+  finding = finding_in(investigate(options, run => run.listing("x", letters)[0] == "c"))
+
+  var traded = copy letters
+  for step in finding.causes[0].trim_prefix("x, call 1: ").split_text(", then ") {
+    [first, "and", second, "traded", "places"] = step.words().list() else panic("got {step}")
+    traded = traded.map(letter => if letter == first {
+      "{second}"
+    } else if letter == second {
+      "{first}"
+    } else {
+      letter
+    })
+  }
+
+  expect traded == replay(finding.variations, run => run.listing("x", letters))
+}
+
+test "the other failures say what went wrong" {
+  expect "{Unrepeatable {}}" == "the test's result changes even when it gets the same answers"
+
+  variation = trade("a", 0, 1)
+  expect "{UnusedVariation { variation }}" == "the test has no answer that fits {variation}"
 }
