@@ -105,33 +105,70 @@ fn first_free<T>(items: [T], start: Size, before: fn(T, T) -> Bool) -> Size? {
   none
 }
 
-// Whether these swaps, made in turn, only ever carry an item past items that it ties with.
-pub fn pass_only_ties<T>(items: [T], swaps: [Swap], before: fn(T, T) -> Bool) -> Bool {
+// Whether each two items that these swaps leave the other way around tie. Only the end counts,
+// since a shuffle can reach a legal order by way of an illegal one.
+pub fn overturn_only_ties<T>(items: [T], swaps: [Swap], before: fn(T, T) -> Bool) -> Bool {
   claim if result { swaps.all(swap => swap.second < items.size) }
   claim if result and is_in_order(items, before) { is_in_order(after_swaps(items, swaps), before) }
 
-  var places = List.filled_by(items.size, at => at)
-  for done, swap in swaps {
-    invariant places.size == items.size and swaps[..done].all(each => each.second < items.size)
-    invariant every i in 0..items.size {
-      0 <= places[i] < items.size
-        and identical(after_swaps(items, swaps[..done])[i], items[places[i]])
+  if swaps.any(swap => swap.second >= items.size) { return false }
+  var places = places_after(items, swaps)
+  spec varied = after_swaps(items, swaps)
+
+  // An insertion sort of the places meets each overturned pair once, and costs little for the rest.
+  for done in 0..places.size {
+    invariant places.size == items.size and every place in places { 0 <= place < items.size }
+    invariant every j in 0..done {
+      every i in 0..j { places[i] <= places[j] }
     }
 
-    invariant if is_in_order(items, before) {
-      is_in_order(after_swaps(items, swaps[..done]), before)
-    }
+    invariant if are_in_order(places, items, before) { is_in_order(varied, before) }
 
-    Swap { first, second } = swap
-    if second >= items.size { return false }
-    is_clear = every at in first..second {
-      tie(items[places[first]], items[places[at + 1]], before)
-        and tie(items[places[at]], items[places[second]], before)
-    }
+    var at = done
+    while at > 0 and places[at - 1] > places[at] {
+      invariant 0 <= at <= done
+      invariant places.size == items.size and every place in places { 0 <= place < items.size }
+      invariant every j in 0..=done {
+        every i in 0..j { j == at or places[i] <= places[j] }
+      }
 
-    if not is_clear { return false }
-    places.swap(first, second)
+      invariant if are_in_order(places, items, before) { is_in_order(varied, before) }
+
+      if not tie(items[places[at - 1]], items[places[at]], before) { return false }
+      places.swap(at - 1, at)
+      at -= 1
+    }
   }
 
   true
+}
+
+// Returns, for each position, the place that its item came from.
+fn places_after<T>(items: [T], swaps: [Swap]) -> List<Int> {
+  require swaps.all(swap => swap.second < items.size)
+  claim are_places_of(result, after_swaps(items, swaps), items)
+
+  var places = List.filled_by(items.size, at => at)
+  for done, swap in swaps {
+    invariant are_places_of(places, after_swaps(items, swaps[..done]), items)
+
+    places.swap(swap.first, swap.second)
+  }
+
+  places
+}
+
+spec fn are_places_of<T: Exact>(places: [Int], varied: [T], items: [T]) -> Bool {
+  places.size == items.size and varied.size == items.size and every i in 0..items.size {
+    0 <= places[i] < items.size and identical(varied[i], items[places[i]])
+  }
+}
+
+// Whether the items at these places are in order.
+spec fn are_in_order<T: Exact>(places: [Int], items: [T], before: fn(T, T) -> Bool) -> Bool {
+  (every place in places { 0 <= place < items.size }) and every i in 0..places.size {
+    every j in 0..i {
+      not before(items[places[i]], items[places[j]]) or before(items[places[j]], items[places[i]])
+    }
+  }
 }

@@ -2,7 +2,9 @@
 // swaps that the plan proposes, if they keep it legal.
 import ./ids { Ids }
 import ./journal { Journal }
-import ./order { has_cycle, is_in_order, is_weak_order, mend_order, pass_only_ties, precedes, tie }
+import ./order {
+  has_cycle, is_in_order, is_weak_order, mend_order, overturn_only_ties, precedes, tie,
+}
 import ./plan { follow }
 import ./variation { Swap, with_swaps }
 
@@ -129,7 +131,7 @@ pub fn Run.sorted_with<T: Shown>(
     site,
     :order(group_sizes(sorted, (a, b) => tie(a, b, before))),
     at => "{sorted[at]}",
-    swaps => pass_only_ties(sorted, swaps, before),
+    swaps => overturn_only_ties(sorted, swaps, before),
   )
 
   with_swaps(sorted, swaps)

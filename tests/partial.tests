@@ -31,6 +31,11 @@ test "an item can pass others that don't tie with each other" {
     == [2, 4, 5]
 }
 
+test "swaps can reach a legal order by way of an illegal one" {
+  expect replay([swapping([(0, 2), (1, 2)])], run => run.sorted_with("a", [2, 4, 5], divides))
+    == [5, 2, 4]
+}
+
 test "a test that asks only for a partial order isn't reported" {
   expect check(run => obeys(divisors(edit run), divides))
 }
@@ -105,6 +110,23 @@ test "so does each answer of a replay" (tasks: Tasks, links: Pairs, wishes: Pair
   }) catch UnusedVariation(_) {}
 }
 
+test "a replay is refused only if it would break the rule" (links: Pairs, wishes: Pairs) {
+  pairs = wishes.filter(((a, b)) => a != b).map(((a, b)) => (Int(min(a, b)), Int(max(a, b))))
+  if pairs.is_empty() { return }
+  given = List.filled_by(7, n => n)
+  var wished = copy given
+  for (first, second) in pairs { wished.swap(first, second) }
+
+  max_checked_size = each(0, 100)
+  replayed = replay([swapping(pairs)], run => {
+    some(run.sorted_with("a", given, (a, b) => is_linked(a, b, links), max_checked_size))
+  }) catch UnusedVariation(_) {
+    none
+  }
+
+  expect replayed == if obeys(wished, (a, b) => is_linked(a, b, links)) { wished } else { none }
+}
+
 // Too long to have each pair compared in every run. The only rule is that 30 comes before 170.
 fn long_order(edit run: Run) -> List<Int> {
   run.sorted_with("a", List.filled_by(200, n => n), (a, b) => a == 30 and b == 170)
@@ -156,4 +178,18 @@ test "each pair is compared in a list of up to max_checked_size, which is 100 by
     run.sorted_with("a", List.filled_by(300, n => n), two_before_zero, 300),
     two_before_zero,
   )
+}
+
+// This relies on the rule, and also on 5 and 4 not leading. Sending 2 back to its place would put
+// it ahead of 0, which looks like a simpler cause.
+fn has_usual_start(edit run: Run) -> Bool {
+  items = List.filled_by(6, n => n)
+  order = run.sorted_with("a", items, (a, b) => a == 0 and b == 2, max_checked_size: 0)
+  comes_before(0, 2, order) and order[..2] != [5, 4]
+}
+
+test "narrowing a real cause doesn't end at one that unsorts a long list" {
+  options = Options { runs: 1000, seed: each(0..10) }
+  finding = finding_in(investigate(options, has_usual_start))
+  expect not replay(finding.variations, has_usual_start)
 }

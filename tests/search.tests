@@ -157,3 +157,13 @@ fn note_id(edit run: Run, edit seen: List<Int>) -> Bool {
   seen.push(run.fresh_id("a"))
   true
 }
+
+test "a change isn't forgotten if its call is never made again" {
+  var count = 0
+  verdict = investigate(run => {
+    count += 1
+    count == 3 and run.listing("once", [1, 2])[0] == 2
+  })
+
+  expect verdict is :unrepeatable
+}

@@ -34,8 +34,11 @@ test "a key that's NaN goes last, and ties with nothing" {
 }
 
 test "ties are varied even if the comparison is <=" {
+  max_checked_size = each(0, 100)
   verdict = investigate(run => {
-    run.sorted_with("size", words, (a, b) => a.size <= b.size).map(word => word.size)
+    run
+      .sorted_with("size", words, (a, b) => a.size <= b.size, max_checked_size)
+      .map(word => word.size)
   })
 
   expect verdict is :steady(steady)
