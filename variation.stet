@@ -34,11 +34,7 @@ pub fn with_swaps<T>(take items: List<T>, swaps: [Swap]) -> List<T> {
   claim identical(result, after_swaps(old items, swaps))
 
   var swapped = take items
-  for done, swap in swaps {
-    invariant identical(swapped, after_swaps(old items, swaps[..done]))
-
-    swapped.swap(swap.first, swap.second)
-  }
+  for swap in swaps { swapped.swap(swap.first, swap.second) }
 
   swapped
 }
