@@ -39,7 +39,7 @@ pub spec fn has_cycle<T>(items: [T], before: fn(T, T) -> Bool) -> Bool {
 
 // A comparison may leave some pairs open, as "divides" does, or `<` when there's a NaN. Then 2 can
 // tie with 3, and 3 with 4, though 2 comes before 4. The functions below don't assume otherwise, so
-// they take quadratic time.
+// they can take quadratic time or more.
 
 // Sorts a list by bringing forward, again and again, the first item that's free to go next. That
 // leaves a sorted list as it is. It stops early if there's a cycle, since no order is sorted then.

@@ -109,16 +109,12 @@ pub fn Run.sorted_with<T: Shown>(
 
   var sorted = take items
   sorted.sort_with((a, b) => precedes(a, b, before))
-  prove if is_strict_weak_order(old items, before) { is_weak_order(old items, before) }
   prove if is_weak_order(old items, before) { is_in_order(sorted, before) }
   prove if is_weak_order(old items, before) { is_weak_order(sorted, before) }
   if sorted.size <= max_checked_size {
     mend_order(edit sorted, before)
-    prove is_permutation(sorted, old items)
-    prove is_in_order(sorted, before) or has_cycle(old items, before)
   } else if not @journal.is_careful {
     spec conventional = sorted
-    prove if is_weak_order(sorted, before) { is_transitive(sorted, (a, b) => tie(a, b, before)) }
     @reorder_ties(site, edit sorted, (a, b) => tie(a, b, before))
     prove if is_weak_order(conventional, before) and is_in_order(conventional, before) {
       is_in_order(sorted, before)

@@ -35,7 +35,6 @@ pub fn with_swaps<T>(take items: List<T>, swaps: [Swap]) -> List<T> {
 
   var swapped = take items
   for swap in swaps { swapped.swap(swap.first, swap.second) }
-
   swapped
 }
 
