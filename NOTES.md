@@ -4,6 +4,7 @@
 - **What makes two stable listings "the same collection"?** Stet's values have no identity. I took it to be the same site name and the same items in the same given order. So a collection that's listed in several places has to use one name in all of them.
 - **Among what is a fresh identifier unique?** I took the safer reading: among all the identifiers of a run, whichever site asked.
 - **Does "the failure" mean the very same wrong result?** I took it to be any result that differs from the conventional one, since a result that holds a whole list could otherwise never be narrowed to two items.
+- **Does "sorts remain sorted" cover a long list whose comparison is only a partial order?** That takes comparing every pair, which is too slow for 200,000 items. So `sorted_with` does it for up to `max_checked_size` items, 100 by default, and a longer list needs a strict weak order. Without one, the conventional run or the search can give it an unsorted answer, though no variation that unsorts it is reported or replayed.
 
 ## Rules that must always hold
 1. A listing has exactly the items that I gave it.
@@ -17,7 +18,7 @@
 ## Other rules
 - A stable collection that changes and then changes back gets its earlier order again.
 - Each site counts its own calls, from 1. A repeated stable listing counts as a call, though only the first can be varied.
-- A variation is made whole or not at all. If one of its swaps would make the answer illegal, the answer stays conventional.
+- A variation is made whole or not at all. If its swaps would leave the answer illegal, the answer stays conventional.
 - A swap's positions count from 0 in the conventional answer: the listing, the sorted list, the tied candidates, or the queue of unused identifiers.
 - Varying an identifier makes it trade places with a later one, so that later call gets the earlier number.
 - The search jumps at most 2^30 identifiers ahead, so they fit in an i32 in any run that asks for fewer than 2^30.
@@ -25,4 +26,6 @@
 - A finding that reached `max_narrowing_runs` says so. It still reproduces, but may have more variations than it needs.
 - If the test fails during a replay, that failure is passed on, even if a variation went unused.
 - A variation prints as code, in which a site's name has an escape for anything that isn't printable ASCII.
-- Two results that each hold a NaN are the same if they print alike, apart from the order of a Map's or a Set's entries.
+- If a comparison has a cycle, no order is sorted. The answer still has exactly its items, and only ties are varied.
+- A replay compares each pair that a variation of `sorted_with` overturns, however long the list is. So it's slow for a large finding that was cut short.
+- If a change turns out to come from unsorting a long list, the search starts again and compares those pairs too. That can double `runs` and `max_narrowing_runs`.

@@ -50,6 +50,8 @@ demo/main.stet is a whole program, which finds an accident, replays it and check
 
 A stable listing's site names the collection, so use one name wherever it's listed. For a map, list its keys, since a changed value would count as a changed collection.
 
+`before(a, b)` says whether a has to come before b, and two items tie if it says the same both ways, so `<=` works too. In a list of up to 100 items it can be any rule that has no cycle, such as "divides" or "is needed by". **A longer list needs a strict weak order,** as any fast sort does: if a ties with b and b with c, then a ties with c. Those two rules aren't one, and nor is `<` on floats that include a NaN. Without one, a long list may come out unsorted, though no variation that unsorts it is reported or replayed. To have each pair of a longer list compared, pass `sorted_with` a larger `max_checked_size`, which takes quadratic time or more. Under a rule that leaves few orders legal, the search may not hit on any, and the site is then missing from `varied_sites`.
+
 Items, results and failures have to be `Shown`, so that a report can name them. To call your code with no varying, pass it a `Run.conventional()`.
 
 ## Running a test
@@ -61,16 +63,30 @@ Items, results and failures have to be `Shown`, so that a report can name them. 
 
 The first two can take `Options { runs: 100, seed: 0, max_narrowing_runs: 10_000 }` before the test. Those are the defaults. The first varied run reverses everything and the rest are random, so a steady verdict is evidence and not proof. One accident is reported at a time.
 
+Results are compared with `==`. One that holds a NaN doesn't equal itself, so two of those are compared as they print, apart from the order of a Map's or a Set's entries.
+
 The test is called many times, so it should start from fresh state. If its result changes by itself, and that's noticed, it's `Unrepeatable`. A failure in a varied run counts as a changed result, and one in the conventional run is passed on. A panic or a false `expect` stops everything before it can be narrowed. So return what you'd assert on, and wrap a step that may panic in `tasks.isolated`, after calling `sim.allow_panics`.
 
 ## What's proved
-These hold whatever variations are searched for or replayed. The ones about items are checked for one record type, with an integer key (proved.stet), and are only tested for others.
-- A listing has exactly the items that it was given.
-- A sort has exactly its items, and is sorted.
+The proofs about items are for one record type, with an integer key and the comparisons in proved.stet. Other types, keys and comparisons are only tested, and that includes keys that are NaN. The proofs cover calls that return.
+
+These hold whatever variations are searched for or replayed.
+- A listing or a sort has exactly the items that it was given.
+- `sorted_by` is sorted.
+- `sorted_with` is sorted if its comparison is a strict weak order, or the `<=` form of one. With up to `max_checked_size` items, it's sorted under any rule that has no cycle. Otherwise its order isn't proved, and may be wrong.
 - A choice is one of the candidates, and is none only if there are none. `min_by` and `max_by` pick an item with the smallest or largest key.
 - A fresh identifier is positive, and differs from every other one of its run.
 - An unchanged collection's stable listings at one site agree, whatever is asked between them.
 
-It's checked on every call, by running the test again, that a finding's variations change the result with everything else conventional, and that the result changes back without them.
+A `Run.conventional()` is proved to give the conventional answers in the table above, whatever it was asked before. For `sorted_with`, that's proved of a comparison with `<`.
 
-The rest is only tested: the conventional answers, that the search finds a dependence, that a finding needs each of its variations, and the wording of reports. The largest tests have 200,000 items and 50,000 calls.
+It's checked on every call, by running the test again, that all of a finding's variations are made and change the result with everything else conventional, and that the result changes back without them.
+
+The rest is only tested:
+- that legal variations are made at all, since the proofs would allow refusing them
+- that the search finds a dependence, and that a finding needs each of its variations
+- that a test which relies only on what's promised isn't reported, even if it returns a NaN or sorts a long list by a partial order
+- that a replay gives the answers that the reported run got, and that the line to replay compiles when it's pasted (test/paste.sh)
+- the wording of reports
+
+The largest tests have 200,000 items and 50,000 calls.
