@@ -1,5 +1,5 @@
 // A test is wrongly called steady if the answer that would change it never comes up.
-import shakeout { Run, investigate }
+import shakeout { Options, Run, investigate }
 import ./helpers { finding_in }
 
 fn numbers(size: Size) -> List<Int> { List.filled_by(size, n => n) }
@@ -17,4 +17,78 @@ test "a sort is varied even if a plain shuffle would hardly ever obey its rule" 
   expect investigate(run => {
     run.sorted_with("a", numbers(61)[1..], (a, b) => a != b and b % a == 0)
   }) is :depends(_)
+}
+
+// Every order of these items.
+fn orders_of(items: [Int]) -> List<List<Int>> {
+  var orders: List<List<Int>> = [[]]
+  for item in items {
+    orders = orders.flat_map(order => {
+      List.filled_by(order.size + 1, at => order[..at] + [item] + order[at..])
+    })
+  }
+
+  orders
+}
+
+fn answers_seen(ask: fn(edit Run) -> List<Int>) -> Set<List<Int>> {
+  var seen = Set<List<Int>>()
+  _ = investigate(Options { runs: 300 }, run => {
+    seen.add(ask(edit run))
+    true
+  })
+
+  seen
+}
+
+type Task = Int where 0 <= it <= 3
+type Tasks = List<Task> where it.size <= 4
+
+// Each link puts its lower task first, so there's no cycle.
+fn is_linked(a: Int, b: Int, links: Set<(Task, Task)>) -> Bool {
+  a < b and links.any(((x, y)) => min(x, y) == a and max(x, y) == b)
+}
+
+test "the orders that come up are exactly those that obey the rule" (
+  tasks: Tasks,
+  links: Set<(Task, Task)>,
+) {
+  given = tasks.map(task => Int(task))
+  legal = orders_of(given).filter(order => {
+    every at, task in order {
+      order[..at].all(earlier => not is_linked(task, earlier, links))
+    }
+  })
+
+  expect answers_seen(run => run.sorted_with("a", given, (a, b) => is_linked(a, b, links)))
+    == Set.of(legal)
+}
+
+// A rule that links about one pair in eight, and puts the lower task first.
+fn tangle(a: Int, b: Int, salt: u8) -> Bool { a < b and (a * a + 3 * b + a * b + salt) % 8 == 0 }
+
+// Whether a chain of links leads from one task to a later one.
+fn leads_to(from: Int, to: Int, salt: u8) -> Bool {
+  var reached: List<Int> = [from]
+  for task in from + 1..=to {
+    if reached.any(earlier => tangle(earlier, task, salt)) { reached.push(task) }
+  }
+
+  reached.has(to)
+}
+
+type TaskOfMany = Int where 0 <= it < 30
+
+test "relying on the order of two tasks is reported just if the rule leaves it open" (
+  one: TaskOfMany,
+  other: TaskOfMany,
+  salt: u8,
+) {
+  (low, high) = (Int(min(one, other)), Int(max(one, other)))
+  verdict = investigate(Options { runs: 500, max_narrowing_runs: 0 }, run => {
+    order = run.sorted_with("a", numbers(30), (a, b) => tangle(a, b, salt))
+    order.first_where(task => task == low or task == high) == low
+  })
+
+  expect if leads_to(low, high, salt) { verdict is :steady(_) } else { verdict is :depends(_) }
 }
