@@ -14,6 +14,7 @@
 5. With no variations, I get the conventional answers.
 6. The variations in a report reproduce the failure, with everything else conventional.
 7. A test that relies only on what's promised is never reported.
+8. Any legal order or choice can come up in a search.
 
 ## Other rules
 - A stable collection that changes and then changes back gets its earlier order again.

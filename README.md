@@ -50,7 +50,7 @@ demo/main.stet is a whole program, which finds an accident, replays it and check
 
 A stable listing's site names the collection, so use one name wherever it's listed. For a map, list its keys, since a changed value would count as a changed collection.
 
-`before(a, b)` says whether a has to come before b, and two items tie if it says the same both ways, so `<=` works too. In a list of up to 100 items it can be any rule that has no cycle, such as "divides" or "is needed by". **A longer list needs a strict weak order,** as any fast sort does: if a ties with b and b with c, then a ties with c. Those two rules aren't one, and nor is `<` on floats that include a NaN. Without one, a long list may come out unsorted, though no variation that unsorts it is reported or replayed. To have each pair of a longer list compared, pass `sorted_with` a larger `max_checked_size`, which takes quadratic time or more. Under a rule that leaves few orders legal, the search may not hit on any, and the site is then missing from `varied_sites`.
+`before(a, b)` says whether a has to come before b, and two items tie if it says the same both ways, so `<=` works too. In a list of up to 100 items it can be any rule that has no cycle, such as "divides" or "is needed by". **A longer list needs a strict weak order,** as any fast sort does: if a ties with b and b with c, then a ties with c. Those two rules aren't one, and nor is `<` on floats that include a NaN. Without one, a long list may come out unsorted, though no variation that unsorts it is reported or replayed. To have each pair of a longer list compared, pass `sorted_with` a larger `max_checked_size`, which takes quadratic memory, and quadratic time or more.
 
 Items, results and failures have to be `Shown`, so that a report can name them. To call your code with no varying, pass it a `Run.conventional()`.
 
@@ -83,7 +83,7 @@ A `Run.conventional()` is proved to give the conventional answers in the table a
 It's checked on every call, by running the test again, that all of a finding's variations are made and change the result with everything else conventional, and that the result changes back without them.
 
 The rest is only tested:
-- that legal variations are made at all, since the proofs would allow refusing them
+- that legal variations are made at all, since the proofs would allow refusing them, and that each legal order of a short sort can come up
 - that the search finds a dependence, and that a finding needs each of its variations
 - that a test which relies only on what's promised isn't reported, even if it returns a NaN or sorts a long list by a partial order
 - that a replay gives the answers that the reported run got, and that the line to replay compiles when it's pasted (test/paste.sh)

@@ -5,7 +5,7 @@ import ./variation { Swap, Variation }
 // `label_at` names the item at a position of the conventional answer.
 pub fn explain(varied: Variation, question: Question, label_at: fn(Size) -> Text) -> Text {
   steps = traded_items(varied.swaps, label_at).map(((first, second)) => match question {
-    :order(_) => "{first} and {second} traded places"
+    :order(_) | :partial_order(_) => "{first} and {second} traded places"
     :choice(_) => "{second} was chosen in place of {first}"
     :identifier(_) => "identifier {second} was given in place of {first}"
   })

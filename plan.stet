@@ -1,14 +1,19 @@
 // A plan proposes the swaps for each answer of a run. Nothing here has to be trusted, since a Run
 // makes only the swaps that keep its answer legal.
 import random
-import ./variation { Swap, Variation }
+import ./variation { Swap, Variation, swaps_for }
 
 // Identifiers jump ahead by at most 2^30, so that they still fit in an i32 as real ones often do.
 const id_jump_bits = 30
 
 // What a plan is told about a call. An order's items come in groups of ties, which have these
-// sizes. A choice has this many candidates. An identifier comes after this many others.
-pub type Question = order(List<Size>) | choice(Size) | identifier(Size)
+// sizes. A partial order says, for each item, whether it has to stay behind each earlier one. A
+// choice has this many candidates. An identifier comes after this many others.
+pub type Question =
+  | order(List<Size>)
+  | partial_order(List<List<Bool>>)
+  | choice(Size)
+  | identifier(Size)
 
 pub type Plan =
   | following(Map<(Text, Size), List<Swap>>)
@@ -41,16 +46,24 @@ pub spec fn Plan.is_conventional(self) -> Bool {
 fn reversal(question: Question) -> List<Swap> {
   match question {
     :order(group_sizes) => within_groups(group_sizes, (at, size) => max(at, size - 1 - at))
+    :partial_order(stays_behind) => {
+      legal_swaps_near(List.filled_by(stays_behind.size, place => place).reversed(), stays_behind)
+    }
     :choice(count) => to_front(max(count - 1, 0))
     :identifier(issued) => to_front(max((1 << id_jump_bits) - 2 * issued, 0))
   }
 }
 
-// A random answer. Each order and each choice is equally likely, and so is each length of jump in
-// bits, which mixes identifiers that are close together with ones that are far apart.
+// A random answer. Each order of tied groups and each choice is equally likely, and so is each
+// length of jump in bits, which mixes identifiers that are close together with ones far apart.
 fn shuffle(question: Question, edit rng: random.Rng) -> List<Swap> {
   match question {
     :order(group_sizes) => within_groups(group_sizes, (at, size) => rng.between(at, size - 1))
+    :partial_order(stays_behind) => {
+      var wished = List.filled_by(stays_behind.size, place => place)
+      rng.shuffle(edit wished)
+      legal_swaps_near(wished, stays_behind)
+    }
     :choice(count) => if count == 0 { [] } else { to_front(rng.below(count)) }
     :identifier(_) => {
       bits = rng.between(0, id_jump_bits)
@@ -74,6 +87,23 @@ fn within_groups(group_sizes: [Size], partner_of: fn(Size, Size) -> Size) -> Lis
   }
 
   swaps
+}
+
+// Takes the items in the wished order, except that each waits for those that it has to stay behind.
+// A wish that's legal is granted, so a shuffle can come to any legal order.
+fn legal_swaps_near(take wished: List<Int>, stays_behind: [List<Bool>]) -> List<Swap> {
+  var rest = take wished, order = List<Int>()
+  var wait_counts = stays_behind.map(row => row.count(must_wait => must_wait))
+  while not rest.is_empty() {
+    at = rest.find_where(place => wait_counts[place] == 0) else panic("the earliest never waits")
+    next = rest.remove(at)
+    order.push(next)
+    for later in next + 1..stays_behind.size {
+      if stays_behind[later][next] { wait_counts[later] -= 1 }
+    }
+  }
+
+  swaps_for(order)
 }
 
 fn to_front(position: Size) -> List<Swap> {

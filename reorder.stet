@@ -1,7 +1,7 @@
 // Simplifies the swaps of one answer, often to two items that trade places. `is_enough` says
 // whether some other swaps would change the test's result too.
 import ./parts { needed_parts }
-import ./variation { Swap, with_swaps }
+import ./variation { Swap, swaps_for, with_swaps }
 
 pub fn simplify_swaps<E>(swaps: [Swap], is_enough: fn([Swap]) -> Bool fails E) fails E {
   var simplest = if swaps.size == 1 { swaps.list() } else { with_fewer_items(swaps, is_enough) }
@@ -21,23 +21,6 @@ fn with_fewer_items<E>(swaps: [Swap], is_enough: fn([Swap]) -> Bool fails E) -> 
   last = swaps.map(swap => swap.second).max() else return []
   order = with_swaps(List.filled_by(last + 1, place => place), swaps)
   swaps_for(needed_parts(order, rest => is_enough(swaps_for(rest))))
-}
-
-// Returns the fewest swaps that put these items in this order, within the places that they own.
-fn swaps_for(order: [Int]) -> List<Swap> {
-  places = order.sorted()
-  var items = copy places, index_of = Map<Int, Size>(), swaps = List<Swap>()
-  for at, item in items { index_of[item] = at }
-
-  for at, wanted in order {
-    from = index_of[wanted]
-    if from == at { continue }
-    swaps.push(Swap { first: places[at], second: places[from] })
-    index_of[items[at]] = from
-    items.swap(at, from)
-  }
-
-  swaps
 }
 
 // Moves a swap's ends toward each other. If a has to come before b, trading a with anything after b

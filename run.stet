@@ -5,7 +5,7 @@ import ./journal { Journal }
 import ./order {
   has_cycle, is_in_order, is_weak_order, mend_order, overturn_only_ties, precedes, tie,
 }
-import ./plan { follow }
+import ./plan { Question, follow }
 import ./variation { Swap, with_swaps }
 
 // One run of a test. It can't be copied, since two copies would each count the same calls.
@@ -123,9 +123,19 @@ pub fn Run.sorted_with<T: Shown>(
     return sorted
   }
 
+  // An item may tie with others beyond its run of tied neighbors, so a plan is told about each pair
+  // if there's time.
+  question: Question = if sorted.size <= max_checked_size {
+    :partial_order(List.filled_by(sorted.size, at => {
+      sorted[..at].map(earlier => not tie(earlier, sorted[at], before))
+    }))
+  } else {
+    :order(group_sizes(sorted, (a, b) => tie(a, b, before)))
+  }
+
   swaps = @journal.ask(
     site,
-    :order(group_sizes(sorted, (a, b) => tie(a, b, before))),
+    question,
     at => "{sorted[at]}",
     swaps => overturn_only_ties(sorted, swaps, before),
   )

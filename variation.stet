@@ -49,3 +49,20 @@ pub spec fn after_swaps<T: Exact>(items: [T], swaps: [Swap]) -> [T] {
     .with_item_at(last.first, earlier[last.second])
     .with_item_at(last.second, earlier[last.first])
 }
+
+// Returns the fewest swaps that put these items in this order, within the places that they own.
+pub fn swaps_for(order: [Int]) -> List<Swap> {
+  places = order.sorted()
+  var items = copy places, index_of = Map<Int, Size>(), swaps = List<Swap>()
+  for at, item in items { index_of[item] = at }
+
+  for at, wanted in order {
+    from = index_of[wanted]
+    if from == at { continue }
+    swaps.push(Swap { first: places[at], second: places[from] })
+    index_of[items[at]] = from
+    items.swap(at, from)
+  }
+
+  swaps
+}

@@ -45,6 +45,15 @@ test "a test that asks for more is" {
   expect finding.causes == ["a, call 1: 2 and 3 traded places"]
 }
 
+test "two tasks that a rule leaves open are named, however many others it orders" {
+  seed = each(0..10)
+  finding = finding_in(investigate(Options { seed }, run => {
+    comes_before(5, 9, run.sorted_with("a", List.filled_by(40, n => n), (a, b) => b == a + 20))
+  }))
+
+  expect finding.causes == ["a, call 1: 5 and 9 traded places"]
+}
+
 test "every order that's legal comes up, and no other" {
   var seen = Set<List<Int>>()
   _ = investigate(Options { runs: 300 }, run => {
