@@ -19,6 +19,14 @@ test "a sort is varied even if a plain shuffle would hardly ever obey its rule" 
   }) is :depends(_)
 }
 
+const nan = 0.0 / 0.0
+
+test "relying on the order of items whose keys are NaN is reported" {
+  expect investigate(run => run.sorted_by("a", [1, 2, 3], _ => nan)) is :depends(_)
+  expect investigate(run => [run.min_by("a", [1, 2, 3], _ => nan)]) is :depends(_)
+  expect investigate(run => [run.max_by("a", [1, 2, 3], _ => nan)]) is :depends(_)
+}
+
 // Every order of these items.
 fn orders_of(items: [Int]) -> List<List<Int>> {
   var orders: List<List<Int>> = [[]]
