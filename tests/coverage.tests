@@ -100,3 +100,30 @@ test "relying on the order of two tasks is reported just if the rule leaves it o
 
   expect if leads_to(low, high, salt) { verdict is :steady(_) } else { verdict is :depends(_) }
 }
+
+const odd_numbers: List<F64> = [nan, -0.0, 0.0, 1.5, -1.0 / 0.0]
+
+type OddNumber = Int where 0 <= it <= 4
+type OddKeys = List<(OddNumber, OddNumber)> where it.size <= 4
+
+// Plain code's answer is an accident just if it changes with the order of its input.
+test "the answers that come up are those that plain code gives for some order of the items" (
+  drawn: OddKeys,
+) {
+  keys = drawn.map(((major, minor)) => (odd_numbers[major], odd_numbers[minor]))
+  items = numbers(keys.size)
+  orders = orders_of(items)
+  expect answers_seen(run => run.sorted_by("a", items, at => keys[at]))
+    == Set.of(orders.map(order => order.sorted_by(at => keys[at])))
+  expect answers_seen(run => [run.min_by("a", items, at => keys[at]) else -1])
+    == Set.of(orders.map(order => [order.min_by(at => keys[at]) else -1].list()))
+  expect answers_seen(run => [run.max_by("a", items, at => keys[at]) else -1])
+    == Set.of(orders.map(order => [order.max_by(at => keys[at]) else -1].list()))
+}
+
+test "every order of a listing comes up, and every candidate of a choice" {
+  items = numbers(each(1..=4))
+  expect answers_seen(run => run.listing("a", items)) == Set.of(orders_of(items))
+  expect answers_seen(run => run.stable_listing("a", items)) == Set.of(orders_of(items))
+  expect answers_seen(run => [run.choose("a", items) else -1]).size == items.size
+}
