@@ -23,7 +23,7 @@
 - A swap's positions count from 0 in the conventional answer: the listing, the sorted list, the tied candidates, or the queue of unused identifiers.
 - Varying an identifier makes it trade places with a later one, so that later call gets the earlier number.
 - The search jumps at most 2^30 identifiers ahead, so they fit in an i32 in any run that asks for fewer than 2^30.
-- A key that's NaN sorts last, ties with nothing, and is chosen only if every key is one.
+- Keys that are or hold a NaN sort last and tie with each other, and one is chosen only if every key is such.
 - A finding that reached `max_narrowing_runs` says so. It still reproduces, but may have more variations than it needs.
 - If the test fails during a replay, that failure is passed on, even if a variation went unused.
 - A variation prints as code, in which a site's name has an escape for anything that isn't printable ASCII.

@@ -71,7 +71,7 @@ pub spec fn Run.keeps_orders_of(self, earlier: Run) -> Bool {
 }
 
 // Sorts items in ascending order of a key, as an unstable sort might. By convention, items with
-// equal keys keep their order. A key that's NaN goes last, and equals no other.
+// equal keys keep their order. Keys that hold a NaN go last, and tie with each other.
 pub fn Run.sorted_by<T: Shown, K: Ordered>(
   edit self,
   site: Str,
@@ -83,7 +83,7 @@ pub fn Run.sorted_by<T: Shown, K: Ordered>(
 
   var sorted = take items
   sorted.sort_by(key)
-  @reorder_ties(site, edit sorted, (a, b) => key(a) == key(b))
+  @reorder_ties(site, edit sorted, (a, b) => keys_tie(key(a), key(b)))
   sorted
 }
 
@@ -185,13 +185,12 @@ pub fn Run.max_by<T: Copy + Shown, K: Ordered>(
 
 // Returns the item at a position, and those that have the same key.
 fn tied_with<T: Copy, K: Ordered>(position: Int?, items: [T], key: fn(T) -> K) -> List<T> {
-  best = items[position else return []]
-  best_key = key(best)
-
-  // A NaN doesn't even equal itself, so the filter would drop the best item too.
-  if best_key != key(best) { return [best] }
-  items.filter(item => key(item) == best_key)
+  best_key = key(items[position else return []])
+  items.filter(item => keys_tie(key(item), best_key))
 }
+
+// A key that holds a NaN doesn't even equal itself, but std ranks all such keys alike.
+inline fn keys_tie<K: Ordered>(a: K, b: K) -> Bool { a == b or (a != a and b != b) }
 
 // Returns a positive number that this run hasn't given out before, at any site. The conventional
 // ones are 1, 2, 3 and so on.

@@ -24,7 +24,7 @@ test "items that don't tie can't" {
   expect replay([trade("size", 0, 1)], longest_first) fails UnusedVariation { .. }
 }
 
-test "a key that's NaN goes last, and ties with nothing" {
+test "a key that's NaN goes last, and ties with no number" {
   keys = [0.0 / 0.0, 2.0, 1.0]
   expect replay([], run => run.sorted_by("keys", [0, 1, 2], i => keys[i])) == [2, 1, 0]
   expect replay(
