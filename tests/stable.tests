@@ -1,5 +1,5 @@
 // What counts as an unchanged collection, when equal items can print differently.
-import shakeout { Run, check }
+import shakeout { Options, Run, check, investigate }
 
 data Team { name: Text, members: Set<Int> }
 
@@ -11,4 +11,41 @@ fn teams(edit run: Run) -> List<Team> {
 
 test "a collection is unchanged if a Set in it was only filled in another order" {
   expect check(run => teams(edit run) == teams(edit run))
+}
+
+// It prints its tags in its own way, in the order that they were added.
+data Tags { tags: Set<Text> }
+
+Tags is Shown {
+  fn text(self) -> Text { @tags.keys().join("/") }
+}
+
+type Words = List<Text> where it.size <= 3
+type Rows = List<Words> where it.size <= 4
+
+// Lists a collection twice, and builds each item from its words in any order.
+fn is_listed_alike<T: Equal + Shown + Owned>(rows: Rows, build: fn([Text]) -> T) -> Bool {
+  check(Options { runs: 10 }, run => {
+    listings = List.filled_by(2, _ => {
+      run.stable_listing("rows", rows.map(words => build(run.listing("words", words))))
+    })
+
+    listings[0] == listings[1]
+  })
+}
+
+test "equal collections are listed in one order, however their items were built" (rows: Rows) {
+  expect is_listed_alike(rows, words => Set.of(words))
+  expect is_listed_alike(rows, words => Map.of(words, word => (word, Set.of(words))))
+  expect is_listed_alike(rows, words => Tags { tags: Set.of(words) })
+}
+
+test "a collection whose item was replaced or moved can get another order" {
+  changed: List<Text> = each(["a", "bd"], ["a", "bcc"], ["bc", "a"], ["ab", "c"])
+  verdict = investigate(run => {
+    first = run.stable_listing("a", ["a", "bc"])
+    (first[0] == "a") == (run.stable_listing("a", changed)[0] == changed[0])
+  })
+
+  expect verdict is :depends(_)
 }
