@@ -15,9 +15,16 @@ pub unique type Run {
   stable_orders: Map<Collection, List<Swap>> = Map(),
 }
 
-// A collection that was declared stable. Its items are kept as text, since their type differs from
-// site to site. If different items print alike, their collections share an order, which is legal.
-type Collection { site: Text, items: List<Text> }
+// A collection that was declared stable. Its items are known by how they print, since their type
+// differs from site to site. If two collections are mistaken for one, they share an order, which is
+// legal.
+type Collection { site: Text, items: List<List<u8>> }
+
+// Equal items can print their parts in different orders, as two Sets do. So the order of each
+// item's bytes is left out.
+fn Collection.new<T: Shown>(site: Str, items: [T]) -> Collection {
+  Collection { site, items: items.map(item => "{item}".bytes.sorted()) }
+}
 
 // Returns a run whose answers are all conventional, for calling your code without any varying.
 pub fn Run.conventional() -> Run { start(Journal(follow([]))) }
@@ -50,7 +57,7 @@ pub fn Run.listing<T: Shown>(edit self, site: Str, take items: List<T>) -> List<
 pub fn Run.stable_listing<T: Shown>(edit self, site: Str, take items: List<T>) -> List<T> {
   claim is_permutation(result, old items)
 
-  collection = Collection { site, items: items.map(item => "{item}") }
+  collection = Collection(site, items)
   if @stable_orders.has(collection) {
     _ = @journal.count_call(site)
   } else {
