@@ -1,5 +1,6 @@
 // Runs the package on large tests, where anything quadratic in it would take far too long.
 import shakeout { Options, Run, Swap, Variation }
+import tasks
 
 const item_count = 200_000
 const call_count = 50_000
@@ -29,7 +30,18 @@ fn has_legal_answers(edit run: Run) -> Bool {
     and ids.size == call_count
 }
 
+// Lists a collection after each of 5,000 additions, which is 12 million items in all.
+fn list_as_it_grows() {
+  var run = Run.conventional(), items = List<Int>()
+  for item in 0..5000 {
+    items.push(item)
+    if run.stable_listing("growing", items) != items { fail Unexpected { got: "another order" } }
+  }
+}
+
 fn main() {
+  tasks.isolated(limits: tasks.Limits { memory: 32 << 20 }, list_as_it_grows)
+
   expect_swap(Swap { first: 31_415, second: 161_803 }, 1, run => {
     run.listing("a", numbers()).first_where(n => n == 31_415 or n == 161_803) == 31_415
   })
