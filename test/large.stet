@@ -30,17 +30,25 @@ fn has_legal_answers(edit run: Run) -> Bool {
     and ids.size == call_count
 }
 
-// Lists a collection after each of 5,000 additions, which is 12 million items in all.
-fn list_as_it_grows() {
+// Asks each question about a collection after each of 5,000 additions. That's 12 million items for
+// each kind of call, so none of them can keep its items.
+fn ask_as_it_grows() {
   var run = Run.conventional(), items = List<Int>()
   for item in 0..5000 {
     items.push(item)
-    if run.stable_listing("growing", items) != items { fail Unexpected { got: "another order" } }
+    is_conventional = run.stable_listing("a", items) == items
+      and run.listing("a", items) == items
+      and run.sorted_by("a", items, n => n) == items
+      and run.sorted_with("a", items, (a, b) => a < b) == items
+      and run.choose("a", items) == 0
+      and run.min_by("a", items, _ => 0) == 0
+      and run.max_by("a", items, _ => 0) == 0
+    if not is_conventional { fail Unexpected { got: "a varied answer" } }
   }
 }
 
 fn main() {
-  tasks.isolated(limits: tasks.Limits { memory: 32 << 20 }, list_as_it_grows)
+  tasks.isolated(limits: tasks.Limits { memory: 32 << 20 }, ask_as_it_grows)
 
   expect_swap(Swap { first: 31_415, second: 161_803 }, 1, run => {
     run.listing("a", numbers()).first_where(n => n == 31_415 or n == 161_803) == 31_415
