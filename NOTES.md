@@ -18,6 +18,7 @@
 
 ## Other rules
 - A stable collection that changes and then changes back gets its earlier order again. So does one whose change doesn't show in the characters that each item prints, such as 12 becoming 21.
+- A Run keeps a small record of each different stable collection that it has listed, and every swap that it has made, until it's dropped.
 - Each site counts its own calls, from 1. A repeated stable listing counts as a call, though only the first can be varied.
 - A variation is made whole or not at all. If its swaps would leave the answer illegal, the answer stays conventional.
 - A swap's positions count from 0 in the conventional answer: the listing, the sorted list, the tied candidates, or the queue of unused identifiers.

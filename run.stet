@@ -1,5 +1,6 @@
 // The questions that a test can ask. Each answer starts as the conventional one, and then takes the
 // swaps that the plan proposes, if they keep it legal.
+import fnv
 import ./ids { Ids }
 import ./journal { Journal }
 import ./order {
@@ -15,15 +16,20 @@ pub unique type Run {
   stable_orders: Map<Collection, List<Swap>> = Map(),
 }
 
-// A collection that was declared stable. Its items are known by how they print, since their type
-// differs from site to site. If two collections are mistaken for one, they share an order, which is
-// legal.
-type Collection { site: Text, items: List<List<u8>> }
+// A collection that was declared stable. Its items are known by a hash of how they print, since
+// their type differs from site to site, and a run remembers every collection that it has listed. If
+// two of one size are mistaken for each other, they share an order, which is legal.
+type Collection { site: Text, size: Size, hash: u64 }
 
 // Equal items can print their parts in different orders, as two Sets do. So the order of each
 // item's bytes is left out.
 fn Collection.new<T: Shown>(site: Str, items: [T]) -> Collection {
-  Collection { site, items: items.map(item => "{item}".bytes.sorted()) }
+  var hash: u64 = 0
+  for item in items {
+    hash = fnv.hash_64(hash.le_bytes()[..] + "{item}".bytes.sorted())
+  }
+
+  Collection { site, size: items.size, hash }
 }
 
 // Returns a run whose answers are all conventional, for calling your code without any varying.
