@@ -92,6 +92,18 @@ test "no site is blamed for a result that changes by itself" {
   expect verdict is :unrepeatable
 }
 
+test "no site is blamed for a result that changes by itself twice" {
+  second_odd_run = each(4..10)
+  var count = 0
+  verdict = investigate(run => {
+    _ = run.listing("innocent", [1, 2])
+    count += 1
+    count == 3 or count == second_odd_run
+  })
+
+  expect verdict is :unrepeatable
+}
+
 test "a result that changes by itself is unrepeatable even if nothing was varied" {
   var count = 0
   verdict = investigate(_ => {
