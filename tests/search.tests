@@ -1,3 +1,4 @@
+import random
 import shakeout { Options, Run, check, investigate, replay }
 import ./helpers { finding_in, trade }
 
@@ -102,6 +103,20 @@ test "no site is blamed for a result that changes by itself twice" {
   })
 
   expect verdict is :unrepeatable
+}
+
+test "no site is blamed for a result that changes at random, however often" {
+  percent = each(2, 10, 33, 50, 90)
+  options = Options { max_narrowing_runs: each(0, 10_000) }
+  var rng = random.new(percent)
+  for _ in 0..500 {
+    verdict = investigate(options, run => {
+      _ = run.listing("innocent", [1, 2, 3])
+      rng.below(100) < percent
+    })
+
+    expect verdict is not :depends(_)
+  }
 }
 
 test "a result that changes by itself is unrepeatable even if nothing was varied" {
