@@ -65,7 +65,7 @@ The first two can take `Options { runs: 100, seed: 0, max_narrowing_runs: 10_000
 
 Results are compared with `==`. One that holds a NaN doesn't equal itself, so two of those are compared as they print, apart from the order of a Map's or a Set's entries.
 
-The test is called many times, so it should start from fresh state. If its result changes by itself, and that's noticed, it's `Unrepeatable`. A failure in a varied run counts as a changed result, and one in the conventional run is passed on. A panic or a false `expect` stops everything before it can be narrowed. So return what you'd assert on, and wrap a step that may panic in `tasks.isolated`, after calling `sim.allow_panics`.
+The test is called many times, so it should start from fresh state. If its result changes by itself, and that's noticed, it's `Unrepeatable`. A finding is repeated ten times with its variations and ten times without, so a result that changes at random is mistaken for one less than one time in a million. A failure in a varied run counts as a changed result, and one in the conventional run is passed on. A panic or a false `expect` stops everything before it can be narrowed. So return what you'd assert on, and wrap a step that may panic in `tasks.isolated`, after calling `sim.allow_panics`.
 
 ## What's proved
 The proofs about items are for one record type, with an integer key and the comparisons in proved.stet. Other types, keys and comparisons are only tested, and that includes keys that are NaN. The proofs cover calls that return.

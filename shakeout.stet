@@ -109,6 +109,7 @@ pub fn investigate<R: Equal + Shown + Owned, E: Shown>(
     }
 
     if confirm(found, was_cut_short, conventional, test_case) is some(finding) {
+      if not is_repeatable(found, is_careful, conventional, test_case) { break }
       return :depends(finding)
     }
 
@@ -130,7 +131,7 @@ fn unsorts<R: Equal + Shown + Owned, E: Shown>(
 }
 
 // Returns a finding only if these variations all fit and change the result, with everything else
-// conventional, and the result changes back without them.
+// conventional.
 fn confirm<R: Equal + Shown + Owned, E: Shown>(
   variations: [Variation],
   was_cut_short: Bool,
@@ -141,9 +142,31 @@ fn confirm<R: Equal + Shown + Owned, E: Shown>(
   trial = run_trial(journal, conventional, test_case)
   varied = try trial.change
   if variations.is_empty() or trial.journal.variations != variations { return none }
-  if run_trial(Journal(follow([])), conventional, test_case).change is not none { return none }
   causes = trial.journal.explanations
   Finding { causes, conventional: "returned {conventional}", varied, variations, was_cut_short }
+}
+
+// A result that changes at random gets through this many runs each way at most one time in 4^10,
+// which is about a million.
+const repeat_count = 10
+
+// Whether the result changes in every run with these variations, and in none without them.
+fn is_repeatable<R: Equal + Shown + Owned, E: Shown>(
+  variations: [Variation],
+  is_careful: Bool,
+  conventional: R,
+  test_case: fn(edit Run) -> R fails E,
+) -> Bool {
+  for _ in 0..repeat_count {
+    journal = Journal(follow(variations), is_careful: is_careful)
+    if run_trial(journal, conventional, test_case).change is none { return false }
+  }
+
+  for _ in 0..repeat_count {
+    if run_trial(Journal(follow([])), conventional, test_case).change is not none { return false }
+  }
+
+  true
 }
 
 // A replay couldn't make this variation. The test never made that call, or the swaps would have

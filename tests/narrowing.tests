@@ -17,7 +17,7 @@ test "the one call that matters is found among many, in a few runs" {
   }))
 
   expect finding.variations == [trade("coin", 0, 1, call: 618)]
-  expect count <= 30
+  expect count <= 29 + 20  // It takes 20 to repeat the finding.
 }
 
 test "more sites than there are runs to spare can be narrowed" {
