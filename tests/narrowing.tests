@@ -89,6 +89,17 @@ test "a call is narrowed again once a later one is simpler" {
   expect finding.variations == [trade("a", 0, 2), trade("b", 0, 2)]
 }
 
+test "a call is narrowed again once another call is no longer made" {
+  finding = finding_in(investigate(run => {
+    a = digit(edit run, "a")
+    if 5 <= a <= 8 { return true }
+    b = digit(edit run, "b")
+    (a == 9 and b == 9) or (1 <= a <= 4 and b == 0)
+  }))
+
+  expect finding.variations == [trade("a", 0, 1)]
+}
+
 test "a variation is dropped once its call is no longer made, even if narrowing stops there" {
   options = Options { max_narrowing_runs: each(0..12) }
   verdict = investigate(options, run => {
