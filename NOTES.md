@@ -1,10 +1,10 @@
 # Notes
 
 ## Open questions about the spec
-- **What makes two stable listings "the same collection"?** Stet's values have no identity. I took it to be the same site name and the same items in the same given order. So a collection that's listed in several places has to use one name in all of them.
+- **What makes two stable listings "the same collection"?** Stet's values have no identity. I took it to be the same site name and the same items in the same given order. So a collection that's listed in several places has to use one name in all of them, and the same items in another order are a changed collection. The alternative is to ignore the given order, but then a second conventional listing couldn't be in that order.
 - **Among what is a fresh identifier unique?** I took the safer reading: among all the identifiers of a run, whichever site asked.
 - **Does "the failure" mean the very same wrong result?** I took it to be any result that differs from the conventional one, since a result that holds a whole list could otherwise never be narrowed to two items.
-- **Does "sorts remain sorted" cover a long list whose comparison is only a partial order?** That takes comparing every pair, which is too slow for 200,000 items. So `sorted_with` does it for up to `max_checked_size` items, 100 by default, and a longer list needs a strict weak order. Without one, the conventional run or the search can give it an unsorted answer, though no variation that unsorts it is reported or replayed.
+- **Does "sorts remain sorted" cover a long list whose comparison is only a partial order?** That takes comparing every pair, which is too slow for 200,000 items. So `sorted_with` does it for up to `max_checked_size` items, 100 by default, and a longer list needs a strict weak order. Without one, the conventional run or the search can give it an unsorted answer, though no variation that unsorts it is reported or replayed. For example, sort 0 to 100 by the one rule that 70 comes before 3, and the conventional answer breaks it, with no warning. The alternative is to compare every pair unless the caller promises a strict weak order, which is always right, but very slow for a long list whose caller doesn't.
 
 ## Rules that must always hold
 1. A listing has exactly the items that I gave it.

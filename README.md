@@ -63,7 +63,7 @@ Items, results and failures have to be `Shown`, so that a report can name them. 
 
 The first two can take `Options { runs: 100, seed: 0, max_narrowing_runs: 10_000 }` before the test. Those are the defaults. The first varied run reverses everything and the rest are random, so a steady verdict is evidence and not proof. One accident is reported at a time.
 
-Results are compared with `==`. One that holds a NaN doesn't equal itself, so two of those are compared as they print, apart from the order of a Map's or a Set's entries.
+Results are compared with `==`. One that holds a NaN doesn't equal itself, so two of those are compared as they print, apart from the order of a Map's or a Set's entries. Beside a NaN, a change that doesn't show in print is missed.
 
 The test is called many times, so it should start from fresh state. If its result changes by itself, and that's noticed, it's `Unrepeatable`. A finding is repeated ten times with its variations and ten times without, so a result that changes at random is mistaken for one less than one time in a million. A failure in a varied run counts as a changed result, and one in the conventional run is passed on. A panic or a false `expect` stops everything before it can be narrowed. So return what you'd assert on, and wrap a step that may panic in `tasks.isolated`, after calling `sim.allow_panics`.
 
@@ -85,8 +85,10 @@ It's checked on every call, by running the test again, that all of a finding's v
 The rest is only tested:
 - that legal variations are made at all, since the proofs would allow refusing them, and that each legal order of a short sort can come up
 - that the search finds a dependence, and that a finding needs each of its variations
+- that a stable collection keeps its order when its equal items print in different orders, as Sets do
+- that no site is blamed for a result that changes by itself
 - that a test which relies only on what's promised isn't reported, even if it returns a NaN or sorts a long list by a partial order
 - that a replay gives the answers that the reported run got, and that the line to replay compiles when it's pasted (test/paste.sh)
 - the wording of reports
 
-The largest tests have 200,000 items and 50,000 calls.
+The largest tests have 200,000 items and 50,000 calls. A varied run remembers every swap that it makes, so its memory grows with the total size of its answers.
