@@ -14,7 +14,7 @@
 5. With no variations, I get the conventional answers.
 6. The variations in a report reproduce the failure, with everything else conventional.
 7. A test that relies only on what's promised is never reported.
-8. Any legal order or choice can come up in a search.
+8. Any legal order or choice can come up in a search, provided that a long sort has a strict weak order.
 
 ## Other rules
 - A stable collection that changes and then changes back gets its earlier order again. So does one whose change doesn't show in the characters that each item prints, such as 12 becoming 21.
