@@ -1,23 +1,22 @@
 # Notes
 
 ## Open questions about the spec
-- **What makes two stable listings "the same collection"?** Stet's values have no identity. I took it to be the same site name and the same items in the same given order. So a collection that's listed in several places has to use one name in all of them, and the same items in another order are a changed collection. The alternative is to ignore the given order, but then a second conventional listing couldn't be in that order.
-- **Among what is a fresh identifier unique?** I took the safer reading: among all the identifiers of a run, whichever site asked.
-- **Does "the failure" mean the very same wrong result?** I took it to be any result that differs from the conventional one, since a result that holds a whole list could otherwise never be narrowed to two items.
 - **Does "sorts remain sorted" cover a long list whose comparison is only a partial order?** That takes comparing every pair, which is too slow for 200,000 items. So `sorted_with` does it for up to `max_checked_size` items, 100 by default, and a longer list needs a strict weak order. Without one, the conventional run or the search can give it an unsorted answer, though no variation that unsorts it is reported or replayed. For example, sort 0 to 100 by the one rule that 70 comes before 3, and the conventional answer breaks it, with no warning. The alternative is to compare every pair unless the caller promises a strict weak order, which is always right, but very slow for a long list whose caller doesn't.
 
 ## Rules that must always hold
 1. A listing has exactly the items that I gave it.
 2. A sort is sorted and has exactly my items, and a choice is one of the tied candidates.
-3. I never get the same fresh identifier twice in a run.
+3. I never get the same fresh identifier twice in a run, whichever sites ask.
 4. A collection that I declared stable keeps one order within a run, while it's unchanged.
 5. With no variations, I get the conventional answers.
 6. The variations in a report reproduce the failure, with everything else conventional.
 7. A test that relies only on what's promised is never reported.
-8. Any legal order or choice can come up in a search, provided that a long sort has a strict weak order.
+8. Any legal order or choice can come up in a search, provided that a long sort has a strict weak order. But a stable collection keeps its old order after a change that only rearranges each item's printed characters, such as (1, 2) to (2, 1).
 
 ## Other rules
-- A stable collection that changes and then changes back gets its earlier order again. So does one whose change doesn't show in the characters that each item prints, such as 12 becoming 21.
+- A stable collection is its site and its items in their given order. So the same items at another site, or given in another order, are another collection.
+- A stable collection that changes and then changes back gets its earlier order again.
+- Any result that differs from the conventional one counts as the failure. So narrowing may end at another wrong result than the first one seen.
 - A Run keeps a small record of each different stable collection that it has listed, and every swap that it has made, until it's dropped.
 - Each site counts its own calls, from 1. A repeated stable listing counts as a call, though only the first can be varied.
 - A variation is made whole or not at all. If its swaps would leave the answer illegal, the answer stays conventional.

@@ -48,7 +48,7 @@ demo/main.stet is a whole program, which finds an accident, replays it and check
 | `min_by(site, items, key)`, `max_by(site, items, key)` | The first of the best | Any of the best |
 | `fresh_id(site)` | 1, 2, 3 and so on | Any positive number that the run hasn't given out |
 
-A stable listing's site names the collection, so use one name wherever it's listed. For a map, list its keys, since a changed value would count as a changed collection. Items are recognized by the characters that they print, in any order, so equal Sets count as one item. If your type has its own `equals`, equal values have to print the same characters.
+A stable listing's site names the collection, so use one name wherever it's listed. It's unchanged while it has the same items in the same given order. For a map, list its keys, since a changed value would count as a changed collection. Items are recognized by the characters that they print, in any order, so equal Sets count as one item. A change that only rearranges each item's printed characters, such as (1, 2) to (2, 1), therefore keeps the old order, and relying on that goes unreported. If your type has its own `equals`, equal values have to print the same characters.
 
 `before(a, b)` says whether a has to come before b, and two items tie if it says the same both ways, so `<=` works too. In a list of up to 100 items it can be any rule that has no cycle, such as "divides" or "is needed by". **A longer list needs a strict weak order,** as any fast sort does: if a ties with b and b with c, then a ties with c. Those two rules aren't one, and nor is `<` on floats that include a NaN. Without one, a long list may come out unsorted, though no variation that unsorts it is reported or replayed. To have each pair of a longer list compared, pass `sorted_with` a larger `max_checked_size`, which takes quadratic memory, and quadratic time or more.
 

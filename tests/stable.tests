@@ -49,3 +49,10 @@ test "a collection whose item was replaced or moved can get another order" {
 
   expect verdict is :depends(_)
 }
+
+test "a change that only rearranges each item's printed characters keeps the old order" {
+  expect check(run => {
+    first = run.stable_listing("a", [(1, 2), (3, 4)])
+    run.stable_listing("a", [(2, 1), (4, 3)]) == first.map(((x, y)) => (y, x))
+  })
+}
