@@ -1,0 +1,45 @@
+// Sorts of long lists.
+import shakeout { Run, investigate, replay }
+import ./helpers { finding_in }
+
+fn numbers(size: Size) -> List<Int> { List.filled_by(size, n => n) }
+
+test "one rule among 101 items is obeyed" {
+  verdict = investigate(run => {
+    order = run.sorted_with("a", numbers(101), (a, b) => a == 70 and b == 3)
+    order.filter(n => n == 70 or n == 3)[0]
+  })
+
+  expect verdict is :steady(steady) and steady.result == 70
+}
+
+fn divides(a: Int, b: Int) -> Bool { a != b and b % a == 0 }
+
+test "150 numbers are varied, and each stays behind its divisors" {
+  verdict = investigate(run => {
+    order = run.sorted_with("a", List.filled_by(150, i => i * 37 % 150 + 1), divides)
+    numbers(150).sum(at => order[..at].count(earlier => divides(order[at], earlier)))
+  })
+
+  expect verdict is :steady(steady) and steady.result == 0 and steady.varied_sites == ["a"]
+}
+
+test "a chain of 1,000 items is put in order" {
+  var run = Run.conventional()
+  given = List.filled_by(1000, i => i * 37 % 1000)
+  expect run.sorted_with("a", given, (a, b) => b == a + 1) == numbers(1000)
+}
+
+// Each job has two steps, an even number and the next one.
+fn first_step(edit run: Run, job_count: Size) -> Int {
+  run.sorted_with("a", numbers(2 * job_count), (a, b) => a % 2 == 0 and b == a + 1)[0]
+}
+
+test "relying on which job goes first is reported, however many there are" {
+  job_count = each(50, 75, 500)
+  finding = finding_in(investigate(run => first_step(edit run, job_count)))
+  expect finding.conventional == "returned 0"
+
+  replayed = replay(finding.variations, run => first_step(edit run, job_count))
+  expect replayed != 0 and replayed % 2 == 0
+}
