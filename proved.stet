@@ -49,10 +49,8 @@ pub fn linked_first(
   max_checked_size: Size,
 ) -> List<Player> {
   claim is_permutation(result, players)
-  claim if players.size <= max_checked_size {
-    every i in 0..result.size {
-      every j in 0..i { not is_linked(result[i], result[j], links) }
-    }
+  claim every i in 0..result.size {
+    every j in 0..i { not is_linked(result[i], result[j], links) }
   }
 
   proof has_no_cycle(players, links)

@@ -116,9 +116,7 @@ pub fn Run.sorted_with<T: Shown>(
   claim is_permutation(result, old items)
   claim if is_weak_order(old items, before) { is_in_order(result, before) }
   claim if is_strict_weak_order(old items, before) { result.sorted(before) }
-  claim if (old items).size <= max_checked_size and not has_cycle(old items, before) {
-    is_in_order(result, before)
-  }
+  claim if not has_cycle(old items, before) { is_in_order(result, before) }
 
   var sorted = take items
   sorted.sort_with((a, b) => precedes(a, b, before))

@@ -101,6 +101,25 @@ test "relying on the order of two tasks is reported just if the rule leaves it o
   expect if leads_to(low, high, salt) { verdict is :steady(_) } else { verdict is :depends(_) }
 }
 
+type JobCount = Int where 2 <= it <= 80
+
+// Each job has two steps, an even number and the next one.
+fn is_needed_by(a: Int, b: Int) -> Bool { a % 2 == 0 and b == a + 1 }
+
+test "any three steps of many jobs come up in each order that's legal, and no other" (
+  job_count: JobCount,
+  drawn: [u8; 3],
+) {
+  steps = numbers(2 * job_count)
+  watched = Set.of(drawn.map(n => Int(n) % steps.size)).keys()
+  legal = orders_of(watched).filter(order => {
+    every at, step in order { order[..at].all(earlier => not is_needed_by(step, earlier)) }
+  })
+
+  expect answers_seen(run => run.sorted_with("a", steps, is_needed_by).filter(n => watched.has(n)))
+    == Set.of(legal)
+}
+
 const odd_numbers: List<F64> = [nan, -0.0, 0.0, 1.5, -1.0 / 0.0]
 
 type OddNumber = Int where 0 <= it <= 4

@@ -1,5 +1,6 @@
 // Sorts of long lists.
-import shakeout { Run, investigate, replay }
+import random
+import shakeout { Options, Run, investigate, replay }
 import ./helpers { finding_in }
 
 fn numbers(size: Size) -> List<Int> { List.filled_by(size, n => n) }
@@ -42,4 +43,29 @@ test "relying on which job goes first is reported, however many there are" {
 
   replayed = replay(finding.variations, run => first_step(edit run, job_count))
   expect replayed != 0 and replayed % 2 == 0
+}
+
+type TaskCount = Int where 0 <= it <= 1000
+
+test "each answer obeys a random rule without a cycle, at any length" (
+  count: TaskCount,
+  seed: Int,
+) {
+  // Each task needs up to two lower ones, and -1 stands for none.
+  var rng = random.new(seed), given = numbers(count)
+  needs = given.map(task => [rng.between(-1, task - 1), rng.between(-1, task - 1)])
+  rng.shuffle(edit given)
+
+  _ = investigate(Options { runs: 2, seed }, run => {
+    order = run.sorted_with("a", given, (a, b) => needs[b].has(a))
+    expect order.sorted() == numbers(count)
+
+    var done = Set.of([-1])
+    for task in order {
+      expect needs[task].all(needed => done.has(needed))
+      done.add(task)
+    }
+
+    true
+  })
 }
