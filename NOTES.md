@@ -1,17 +1,17 @@
 # Notes
 
 ## Open questions about the spec
-- **Does "sorts remain sorted" cover a long list whose comparison is only a partial order?** That takes comparing every pair, which is too slow for 200,000 items. So `sorted_with` does it for up to `max_checked_size` items, 100 by default, and a longer list needs a strict weak order. Without one, the conventional run or the search can give it an unsorted answer, though no variation that unsorts it is reported or replayed. For example, sort 0 to 100 by the one rule that 70 comes before 3, and the conventional answer breaks it, with no warning. The alternative is to compare every pair unless the caller promises a strict weak order, which is always right, but very slow for a long list whose caller doesn't.
+- **Does a refused sort have to give its site and sizes in an optimized build too?** Stet shows a panic's values only in a test or a development build. Elsewhere the message gives both ways on, but has placeholders for the site, the size and the limit. The alternative is to log them first, but then every program that sorts would have to grant this package `may use Log`, so I didn't.
 
 ## Rules that must always hold
 1. A listing has exactly the items that I gave it.
-2. A sort is sorted and has exactly my items, and a choice is one of the tied candidates.
+2. A sort has exactly my items. It's sorted, at any length, unless I made a false promise or my rule has a cycle. A choice is one of the tied candidates.
 3. I never get the same fresh identifier twice in a run, whichever sites ask.
 4. A collection that I declared stable keeps one order within a run, while it's unchanged.
 5. With no variations, I get the conventional answers.
 6. The variations in a report reproduce the failure, with everything else conventional.
 7. A test that relies only on what's promised is never reported.
-8. Any legal order or choice can come up in a search, provided that a long sort has a strict weak order. But a stable collection keeps its old order after a change that only rearranges each item's printed characters, such as (1, 2) to (2, 1).
+8. Any legal order or choice can come up in a search, unless I made a false promise or my sort's rule has a cycle. But a stable collection keeps its old order after a change that only rearranges each item's printed characters, such as (1, 2) to (2, 1).
 
 ## Other rules
 - A stable collection is its site and its items in their given order. So the same items at another site, or given in another order, are another collection.
@@ -27,6 +27,7 @@
 - A finding that reached `max_narrowing_runs` says so. It still reproduces, but may have more variations than it needs.
 - If the test fails during a replay, that failure is passed on, even if a variation went unused.
 - A variation prints as code, in which a site's name has an escape for anything that isn't printable ASCII.
+- A list that's too long is refused before any of its items are compared. That stops a whole search, even if only a varied run gets such a list.
 - If a comparison has a cycle, no order is sorted. The answer still has exactly its items, and only ties are varied.
 - A replay compares each pair that a variation of `sorted_with` overturns, however long the list is. So it's slow for a large finding that was cut short.
-- If a change turns out to come from unsorting a long list, the search starts again and compares those pairs too. That can double `runs` and `max_narrowing_runs`.
+- If a change turns out to come from unsorting a list whose promise is false, the search starts again and compares those pairs too. That can double `runs` and `max_narrowing_runs`.

@@ -50,9 +50,16 @@ demo/main.stet is a whole program, which finds an accident, replays it and check
 
 A stable listing's site names the collection, so use one name wherever it's listed. It's unchanged while it has the same items in the same given order. For a map, list its keys, since a changed value would count as a changed collection. Items are recognized by the characters that they print, in any order, so equal Sets count as one item. A change that only rearranges each item's printed characters, such as (1, 2) to (2, 1), therefore keeps the old order, and relying on that goes unreported. If your type has its own `equals`, equal values have to print the same characters.
 
-`before(a, b)` says whether a has to come before b, and two items tie if it says the same both ways, so `<=` works too. In a list of up to 100 items it can be any rule that has no cycle, such as "divides" or "is needed by". **A longer list needs a strict weak order,** as any fast sort does: if a ties with b and b with c, then a ties with c. Those two rules aren't one, and nor is `<` on floats that include a NaN. Without one, a long list may come out unsorted, though no variation that unsorts it is reported or replayed. To have each pair of a longer list compared, pass `sorted_with` a larger `max_checked_size`, which takes quadratic memory, and quadratic time or more.
-
 Items, results and failures have to be `Shown`, so that a report can name them. To call your code with no varying, pass it a `Run.conventional()`.
+
+## Sorting by a comparison
+In `sorted_with`, `before(a, b)` says whether a has to come before b, and two items tie if it says the same both ways, so `<=` works too. It can be any rule that has no cycle, such as "divides" or "is needed by", since every pair is compared.
+
+**A list of over 1,000 items is refused,** by a panic, in every kind of run. In a test or a development build, the panic shows the site, the list's size and the limit. Stet leaves those values out in other builds. There are two ways on:
+- Pass a larger `max_checked_size`, and every pair is still compared.
+- Pass `promises_weak_order: true`, and a list of any length gets a fast sort, whatever `max_checked_size` is. You promise that the comparison is a strict weak order, or the `<=` form of one: if a ties with b and b with c, then a ties with c. Those two rules aren't one, and nor is `<` on floats that include a NaN. If the promise is false, the answer may be unsorted. It still has exactly its items, and no variation that unsorts it is reported or replayed.
+
+`sorted_by` needs no promise and has no limit.
 
 ## Running a test
 | Call | What it does |

@@ -4,7 +4,8 @@ import ./plan { Plan, Question }
 import ./variation { Swap, Variation }
 
 // Printing items is slow, so `explanations` is only filled in if `is_explaining`. Checking each
-// pair that a swap overturns is slow too, so for a long sort that's only done if `is_careful`.
+// pair that a swap overturns is slow too, so for a sort with a promised weak order that's only done
+// if `is_careful`.
 pub type Journal {
   plan: Plan,
   is_explaining: Bool,

@@ -6,6 +6,9 @@ import ./run { Run }
 
 pub data Player { name: Text, score: u32 }
 
+// The optional arguments of `sorted_with`.
+pub data Terms { max_checked_size: Size, promises_weak_order: Bool }
+
 pub fn list_players(edit run: Run, site: Str, players: [Player]) -> List<Player> {
   claim is_permutation(result, players)
 
@@ -25,18 +28,35 @@ pub fn lowest_first(edit run: Run, site: Str, players: [Player]) -> List<Player>
   run.sorted_by(site, players, player => player.score)
 }
 
-pub fn highest_first(edit run: Run, site: Str, players: [Player]) -> List<Player> {
+pub fn highest_first(edit run: Run, site: Str, players: [Player], terms: Terms) -> List<Player> {
   claim is_permutation(result, players)
   claim every i in 1..result.size { result[i - 1].score >= result[i].score }
 
-  run.sorted_with(site, players, (a, b) => a.score > b.score)
+  run.sorted_with(
+    site,
+    players,
+    (a, b) => a.score > b.score,
+    terms.max_checked_size,
+    terms.promises_weak_order,
+  )
 }
 
-pub fn lowest_first_or_equal(edit run: Run, site: Str, players: [Player]) -> List<Player> {
+pub fn lowest_first_or_equal(
+  edit run: Run,
+  site: Str,
+  players: [Player],
+  terms: Terms,
+) -> List<Player> {
   claim is_permutation(result, players)
   claim every i in 1..result.size { result[i - 1].score <= result[i].score }
 
-  run.sorted_with(site, players, (a, b) => a.score <= b.score)
+  run.sorted_with(
+    site,
+    players,
+    (a, b) => a.score <= b.score,
+    terms.max_checked_size,
+    terms.promises_weak_order,
+  )
 }
 
 // Only the pairs that are linked have an order. That can be any rule without a cycle, since such a
@@ -116,14 +136,14 @@ pub type Kind =
   | fresh_id
 
 // Any call that a test can make.
-pub data Call { kind: Kind, site: Text, players: List<Player> }
+pub data Call { kind: Kind, site: Text, players: List<Player>, terms: Terms }
 
 inline fn make_call(edit run: Run, call: Call) {
   match call.kind {
     :listing => _ = list_players(edit run, call.site, call.players)
     :stable_listing => _ = list_stable(edit run, call.site, call.players)
     :sorted_by => _ = lowest_first(edit run, call.site, call.players)
-    :sorted_with => _ = highest_first(edit run, call.site, call.players)
+    :sorted_with => _ = highest_first(edit run, call.site, call.players, call.terms)
     :choose => _ = any_player(edit run, call.site, call.players)
     :min_by => _ = loser(edit run, call.site, call.players)
     :max_by => _ = winner(edit run, call.site, call.players)
@@ -193,12 +213,19 @@ pub fn conventional_sort(
   site: Str,
   players: [Player],
   has_key: Bool,
+  terms: Terms,
 ) -> List<Player> {
   claim keeps_ties(result, players, (a, b) => a.score < b.score)
 
   var run = conventional_after(earlier)
   if has_key { return run.sorted_by(site, players, player => player.score) }
-  run.sorted_with(site, players, (a, b) => a.score < b.score)
+  run.sorted_with(
+    site,
+    players,
+    (a, b) => a.score < b.score,
+    terms.max_checked_size,
+    terms.promises_weak_order,
+  )
 }
 
 // With no variations, a choice is the first candidate, or the first of the best.

@@ -102,27 +102,41 @@ pub fn Run.sorted_by<T: Shown, K: Ordered>(
 
 // Like `sorted_by`, but `before(a, b)` says whether a has to come before b.
 //
-// In a list of up to `max_checked_size` items, that can be any rule that has no cycle, since each
-// pair is compared. A longer list needs what any fast sort does, a strict weak order: if a ties
-// with b and b with c, then a ties with c. "Divides" isn't one, and nor is `<` if there's a NaN.
-// Without one it may come out unsorted, but no variation that unsorts it is reported or replayed.
+// That can be any rule that has no cycle, since each pair is compared. That's slow for a long list,
+// so it panics if there are more than `max_checked_size` items.
+//
+// With `promises_weak_order`, it's fast and has no limit. The promise is what any fast sort needs,
+// a strict weak order or the `<=` form of one: if a ties with b and b with c, then a ties with c.
+// "Divides" isn't one, and nor is `<` if there's a NaN. If the promise is false, the answer may be
+// unsorted, but no variation that unsorts it is reported or replayed.
 pub fn Run.sorted_with<T: Shown>(
   edit self,
   site: Str,
   take items: List<T>,
   before: fn(T, T) -> Bool,
-  max_checked_size: Size = 100,
+  max_checked_size: Size = 1000,
+  promises_weak_order: Bool = false,
 ) -> List<T> {
   claim is_permutation(result, old items)
   claim if is_weak_order(old items, before) { is_in_order(result, before) }
   claim if is_strict_weak_order(old items, before) { result.sorted(before) }
-  claim if not has_cycle(old items, before) { is_in_order(result, before) }
+  claim if not promises_weak_order and not has_cycle(old items, before) {
+    is_in_order(result, before)
+  }
+
+  claim promises_weak_order or result.size <= max_checked_size
+
+  if not promises_weak_order and items.size > max_checked_size {
+    panic(
+      "the sort at {site} has {items.size} items, over the limit of {max_checked_size}. Raise max_checked_size, or pass promises_weak_order: true if the comparison is a strict weak order"
+    )
+  }
 
   var sorted = take items
   sorted.sort_with((a, b) => precedes(a, b, before))
   prove if is_weak_order(old items, before) { is_in_order(sorted, before) }
   prove if is_weak_order(old items, before) { is_weak_order(sorted, before) }
-  if sorted.size <= max_checked_size {
+  if not promises_weak_order {
     mend_order(edit sorted, before)
   } else if not @journal.is_careful {
     spec conventional = sorted
@@ -134,14 +148,14 @@ pub fn Run.sorted_with<T: Shown>(
     return sorted
   }
 
-  // An item may tie with others beyond its run of tied neighbors, so a plan is told about each pair
-  // if there's time.
-  question: Question = if sorted.size <= max_checked_size {
+  // Without a weak order, an item may tie with others beyond its run of tied neighbors, so a plan
+  // is told about each pair.
+  question: Question = if promises_weak_order {
+    :order(group_sizes(sorted, (a, b) => tie(a, b, before)))
+  } else {
     :partial_order(List.filled_by(sorted.size, at => {
       sorted[..at].map(earlier => not tie(earlier, sorted[at], before))
     }))
-  } else {
-    :order(group_sizes(sorted, (a, b) => tie(a, b, before)))
   }
 
   swaps = @journal.ask(

@@ -89,8 +89,8 @@ pub fn investigate<R: Equal + Shown + Owned, E: Shown>(
     return :unrepeatable
   }
 
-  // For speed, a long sort is first taken to have a strict weak order. If a change turns out to
-  // come from leaving one unsorted, the search starts again with care.
+  // For speed, a sort's promise of a weak order is trusted at first. If a change turns out to come
+  // from leaving a list unsorted, the search starts again with care.
   for is_careful in [false, true] {
     var varied_sites = Set<Text>()
     var found = search(options.runs, options.seed, plan => {
@@ -119,7 +119,7 @@ pub fn investigate<R: Equal + Shown + Owned, E: Shown>(
   :unrepeatable
 }
 
-// Whether these variations only fit if long sorts aren't checked with care.
+// Whether these variations only fit if each promise of a weak order is trusted.
 fn unsorts<R: Equal + Shown + Owned, E: Shown>(
   variations: [Variation],
   conventional: R,

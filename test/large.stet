@@ -9,7 +9,7 @@ data Unexpected { got: Text }
 
 fn numbers() -> List<Int> { List.filled_by(item_count, n => n) }
 
-fn expect_swap(swap: Swap, call: Size, test_case: fn(edit Run) -> Bool) {
+fn expect_swap<R: Equal + Shown + Owned>(swap: Swap, call: Size, test_case: fn(edit Run) -> R) {
   verdict = shakeout.investigate(test_case)
   :depends(finding) = verdict else fail Unexpected { got: "no finding" }
   if finding.was_cut_short or finding.variations != [Variation { site: "a", call, swaps: [swap] }] {
@@ -20,7 +20,7 @@ fn expect_swap(swap: Swap, call: Size, test_case: fn(edit Run) -> Bool) {
 fn has_legal_answers(edit run: Run) -> Bool {
   listed = run.stable_listing("set", numbers())
   sorted = run.sorted_by("sort", listed, n => n % 100)
-  compared = run.sorted_with("compare", listed, (a, b) => a % 2 < b % 2)
+  compared = run.sorted_with("compare", listed, (a, b) => a % 2 < b % 2, promises_weak_order: true)
   ids = Set.of(List.filled_by(call_count, _ => run.fresh_id("id")))
   listed == run.stable_listing("set", numbers())
     and sorted.is_sorted_by(n => n % 100)
@@ -39,7 +39,7 @@ fn ask_as_it_grows() {
     is_conventional = run.stable_listing("a", items) == items
       and run.listing("a", items) == items
       and run.sorted_by("a", items, n => n) == items
-      and run.sorted_with("a", items, (a, b) => a < b) == items
+      and run.sorted_with("a", items, (a, b) => a < b, promises_weak_order: true) == items
       and run.choose("a", items) == 0
       and run.min_by("a", items, _ => 0) == 0
       and run.max_by("a", items, _ => 0) == 0
@@ -55,8 +55,12 @@ fn main() {
   })
 
   expect_swap(Swap { first: 15_707, second: 80_901 }, 1, run => {
-    sorted = run.sorted_with("a", numbers(), (a, b) => a % 2 < b % 2)
+    sorted = run.sorted_with("a", numbers(), (a, b) => a % 2 < b % 2, promises_weak_order: true)
     sorted.first_where(n => n == 31_414 or n == 161_802) == 31_414
+  })
+
+  expect_swap(Swap { first: 0, second: 1 }, 1, run => {
+    run.sorted_with("a", numbers(), (a, b) => a / 2 < b / 2, promises_weak_order: true)[0]
   })
 
   expect_swap(Swap { first: 0, second: 1 }, 27_183, run => {

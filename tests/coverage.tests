@@ -72,6 +72,20 @@ test "the orders that come up are exactly those that obey the rule" (
     == Set.of(legal)
 }
 
+test "a true promise of a weak order loses none of them" (tasks: Tasks, allows_equal: Bool) {
+  items = numbers(tasks.size)
+  seen = answers_seen(run => {
+    run.sorted_with(
+      "a",
+      items,
+      (a, b) => tasks[a] < tasks[b] or (allows_equal and tasks[a] == tasks[b]),
+      promises_weak_order: true,
+    )
+  })
+
+  expect seen == Set.of(orders_of(items).filter(order => order.is_sorted_by(at => tasks[at])))
+}
+
 // A rule that links about one pair in eight, and puts the lower task first.
 fn tangle(a: Int, b: Int, salt: u8) -> Bool { a < b and (a * a + 3 * b + a * b + salt) % 8 == 0 }
 

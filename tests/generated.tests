@@ -9,7 +9,7 @@ type Kind =
   | stable_listing
   | sorted_by
   | sorted_with
-  | long_sort
+  | promised_sort
   | choose
   | min_by
   | max_by
@@ -36,7 +36,8 @@ fn answer(edit run: Run, call: Call) -> List<Int> {
     :stable_listing => run.stable_listing(site, items)
     :sorted_by => run.sorted_by(site, items, rank)
     :sorted_with => run.sorted_with(site, items, (a, b) => rank(a) < rank(b))
-    :long_sort => run.sorted_with(site, items, (a, b) => rank(a) < rank(b), max_checked_size: 0)
+    :promised_sort =>
+      run.sorted_with(site, items, (a, b) => rank(a) < rank(b), promises_weak_order: true)
     :choose => listed(run.choose(site, items))
     :min_by => listed(run.min_by(site, items, rank))
     :max_by => listed(run.max_by(site, items, rank))
@@ -58,7 +59,7 @@ fn is_legal(call: Call, given: [Int], earlier: [(Call, List<Int>)]) -> Bool {
     :listing => has_same_items
     :stable_listing =>
       has_same_items and earlier.all(((other, its)) => other != call or its == given)
-    :sorted_by | :sorted_with | :long_sort => has_same_items and given.map(rank).is_sorted()
+    :sorted_by | :sorted_with | :promised_sort => has_same_items and given.map(rank).is_sorted()
     :choose => is_one_item
     :min_by => is_one_item and items.all(item => rank(given[0]) <= rank(item))
     :max_by => is_one_item and items.all(item => rank(given[0]) >= rank(item))
@@ -78,7 +79,7 @@ test "conventional answers are the ones that plain code gives" (calls: Calls) {
     if call.kind == :fresh_id { id_count += 1 }
     expected: List<Int> = match call.kind {
       :listing | :stable_listing => items
-      :sorted_by | :sorted_with | :long_sort => items.sorted_by(rank)
+      :sorted_by | :sorted_with | :promised_sort => items.sorted_by(rank)
       :choose => listed(items.first())
       :min_by => listed(items.min_by(rank))
       :max_by => listed(items.max_by(rank))

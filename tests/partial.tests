@@ -126,9 +126,16 @@ test "a replay is refused only if it would break the rule" (links: Pairs, wishes
   var wished = copy given
   for (first, second) in pairs { wished.swap(first, second) }
 
-  max_checked_size = each(0, 100)
+  is_promised = each(true, false)
   replayed = replay([swapping(pairs)], run => {
-    some(run.sorted_with("a", given, (a, b) => is_linked(a, b, links), max_checked_size))
+    some(
+      run.sorted_with(
+        "a",
+        given,
+        (a, b) => is_linked(a, b, links),
+        promises_weak_order: is_promised,
+      )
+    )
   }) catch UnusedVariation(_) {
     none
   }
@@ -136,9 +143,14 @@ test "a replay is refused only if it would break the rule" (links: Pairs, wishes
   expect replayed == if obeys(wished, (a, b) => is_linked(a, b, links)) { wished } else { none }
 }
 
-// Too long to have each pair compared in every run. The only rule is that 30 comes before 170.
+// The only rule is that 30 comes before 170, so the promise is false.
 fn long_order(edit run: Run) -> List<Int> {
-  run.sorted_with("a", List.filled_by(200, n => n), (a, b) => a == 30 and b == 170)
+  run.sorted_with(
+    "a",
+    List.filled_by(200, n => n),
+    (a, b) => a == 30 and b == 170,
+    promises_weak_order: true,
+  )
 }
 
 fn comes_before(a: Int, b: Int, order: [Int]) -> Bool {
@@ -148,6 +160,12 @@ fn comes_before(a: Int, b: Int, order: [Int]) -> Bool {
 test "a replay can't unsort a long list" {
   expect replay([trade("a", 30, 171)], long_order) fails UnusedVariation { .. }
   expect replay([trade("a", 30, 169)], long_order)[169] == 30
+}
+
+test "a replay can't unsort a short list whose promise is false" {
+  expect replay([trade("a", 0, 2)], run => {
+    run.sorted_with("a", [0, 1, 2], (a, b) => a == 0 and b == 2, promises_weak_order: true)
+  }) fails UnusedVariation { .. }
 }
 
 test "a test that asks only for a long list's partial order isn't reported" {
@@ -172,7 +190,7 @@ test "a list that was sorted is never reported for being unsorted" (
 ) {
   given = tasks.map(task => Int(task)).sorted()
   expect check(Options { runs: 20, seed }, run => {
-    order = run.sorted_with("a", given, (a, b) => is_linked(a, b, links), max_checked_size: 0)
+    order = run.sorted_with("a", given, (a, b) => is_linked(a, b, links), promises_weak_order: true)
     obeys(order, (a, b) => is_linked(a, b, links))
   })
 }
@@ -180,11 +198,11 @@ test "a list that was sorted is never reported for being unsorted" (
 // No two neighbors in 0, 1, 2 and so on break this, so a fast sort would leave them as they are.
 fn two_before_zero(a: Int, b: Int) -> Bool { b == 0 and a == 2 }
 
-test "each pair is compared in a list of up to max_checked_size, which is 100 by default" {
+test "each pair is compared in a list of up to max_checked_size, which is 1,000 by default" {
   var run = Run.conventional()
-  expect obeys(run.sorted_with("a", List.filled_by(100, n => n), two_before_zero), two_before_zero)
+  expect obeys(run.sorted_with("a", List.filled_by(1000, n => n), two_before_zero), two_before_zero)
   expect obeys(
-    run.sorted_with("a", List.filled_by(300, n => n), two_before_zero, 300),
+    run.sorted_with("a", List.filled_by(1200, n => n), two_before_zero, 1200),
     two_before_zero,
   )
 }
@@ -193,11 +211,11 @@ test "each pair is compared in a list of up to max_checked_size, which is 100 by
 // it ahead of 0, which looks like a simpler cause.
 fn has_usual_start(edit run: Run) -> Bool {
   items = List.filled_by(6, n => n)
-  order = run.sorted_with("a", items, (a, b) => a == 0 and b == 2, max_checked_size: 0)
+  order = run.sorted_with("a", items, (a, b) => a == 0 and b == 2, promises_weak_order: true)
   comes_before(0, 2, order) and order[..2] != [5, 4]
 }
 
-test "narrowing a real cause doesn't end at one that unsorts a long list" {
+test "narrowing a real cause doesn't end at one that a false promise lets unsort a list" {
   options = Options { runs: 1000, seed: each(0..10) }
   finding = finding_in(investigate(options, has_usual_start))
   expect not replay(finding.variations, has_usual_start)

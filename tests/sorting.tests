@@ -34,10 +34,10 @@ test "a key that's NaN goes last, and ties with no number" {
 }
 
 test "ties are varied even if the comparison is <=" {
-  max_checked_size = each(0, 100)
+  is_promised = each(true, false)
   verdict = investigate(run => {
     run
-      .sorted_with("size", words, (a, b) => a.size <= b.size, max_checked_size)
+      .sorted_with("size", words, (a, b) => a.size <= b.size, promises_weak_order: is_promised)
       .map(word => word.size)
   })
 
@@ -48,6 +48,8 @@ test "ties are varied even if the comparison is <=" {
 
 test "a conventional sort is stable even if the comparison is <=" (items: List<u8>) {
   var run = Run.conventional()
-  expect run.sorted_with("a", items, (a, b) => a % 3 <= b % 3) == items.sorted_by(n => n % 3)
+  is_promised = each(true, false)
+  expect run.sorted_with("a", items, (a, b) => a % 3 <= b % 3, items.size, is_promised)
+    == items.sorted_by(n => n % 3)
   expect run.sorted_with("a", [1, 2, 3, 4], (a, b) => a % 2 <= b % 2) == [2, 4, 1, 3]
 }
