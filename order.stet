@@ -39,7 +39,7 @@ pub spec fn has_cycle<T>(items: [T], before: fn(T, T) -> Bool) -> Bool {
 
 // A comparison may leave some pairs open, as "divides" does, or `<` when there's a NaN. Then 2 can
 // tie with 3, and 3 with 4, though 2 comes before 4. The functions below don't assume otherwise, so
-// they can take quadratic time or more.
+// they can take quadratic time.
 
 // Sorts a list by bringing forward, again and again, the first item that's free to go next. That
 // leaves a sorted list as it is. It stops early if there's a cycle, since no order is sorted then.
@@ -48,15 +48,34 @@ pub fn mend_order<T>(edit items: [T], before: fn(T, T) -> Bool) {
   claim is_in_order(items, before) or any start in 0..items.size { is_stuck(items, start, before) }
   claim if is_in_order(old items, before) { identical(items, old items) }
 
+  // Each item's search for one that it has to wait for goes on from where it last stopped. Starting
+  // over each time would take cubic time.
+  var stops = List<Size>.filled(items.size, 0)
   for done in 0..items.size {
+    invariant are_free_up_to(stops, items, done, before)
     invariant if is_in_order(old items, before) { identical(items, old items) }
     invariant is_permutation(items, old items)
     invariant every j in 0..done {
       every i in j..items.size { not precedes(items[i], items[j], before) }
     }
 
-    next = first_free(items, done, before) else return
+    next = first_free(items, done, edit stops, before) else return
     move_forward(edit items, next, done)
+    move_forward(edit stops, next, done)
+  }
+}
+
+// Whether, among the items from `start` on, none has to wait for one that's ahead of its own stop.
+spec fn are_free_up_to<T: Exact>(
+  stops: [Size],
+  items: [T],
+  start: Size,
+  before: fn(T, T) -> Bool,
+) -> Bool {
+  stops.size == items.size and every i in start..items.size {
+    stops[i] < items.size and every j in start..stops[i] {
+      not before(items[j], items[i]) or before(items[i], items[j])
+    }
   }
 }
 
@@ -85,8 +104,10 @@ fn move_forward<T>(edit items: [T], from: Size, to: Size) {
 }
 
 // Of the items from `start` on, finds the first that none of the others has to come before.
-fn first_free<T>(items: [T], start: Size, before: fn(T, T) -> Bool) -> Size? {
+fn first_free<T>(items: [T], start: Size, edit stops: [Size], before: fn(T, T) -> Bool) -> Size? {
   require start < items.size
+  proved require are_free_up_to(stops, items, start, before)
+  claim are_free_up_to(stops, items, start, before)
   claim if result is some(at) {
     start <= at < items.size
       and every other in start..items.size { not precedes(items[other], items[at], before) }
@@ -97,9 +118,11 @@ fn first_free<T>(items: [T], start: Size, before: fn(T, T) -> Bool) -> Size? {
   claim if is_in_order(items, before) { result == start }
 
   for at in start..items.size {
-    if every other in start..items.size { not precedes(items[other], items[at], before) } {
-      return at
-    }
+    invariant are_free_up_to(stops, items, start, before)
+
+    from = max(stops[at], start)
+    distance = items[from..].find_where(other => precedes(other, items[at], before)) else return at
+    stops[at] = from + distance
   }
 
   none

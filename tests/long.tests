@@ -31,6 +31,17 @@ test "a chain of 1,000 items is put in order" {
   expect run.sorted_with("a", given, (a, b) => b == a + 1) == numbers(1000)
 }
 
+test "a chain takes only a few comparisons for each pair, however it's shuffled" {
+  stride = each(1, 37, 501, 999)
+  var run = Run.conventional(), count = 0
+  _ = run.sorted_with("a", List.filled_by(1000, i => i * stride % 1000), (a, b) => {
+    count += 1
+    b == a + 1
+  })
+
+  expect count <= 4 * 1000 * 1000
+}
+
 // Each job has two steps, an even number and the next one.
 fn first_step(edit run: Run, job_count: Size) -> Int {
   run.sorted_with("a", numbers(2 * job_count), (a, b) => a % 2 == 0 and b == a + 1)[0]
