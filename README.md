@@ -59,7 +59,15 @@ In `sorted_with`, `before(a, b)` says whether a has to come before b, and two it
 - Pass a larger `max_checked_size`, and every pair is still compared.
 - Pass `promises_weak_order: true`, and a list of any length gets a fast sort, whatever `max_checked_size` is. You promise that the comparison is a strict weak order, or the `<=` form of one: if a ties with b and b with c, then a ties with c. Those two rules aren't one, and nor is `<` on floats that include a NaN. If the promise is false, the answer may be unsorted. It still has exactly its items, and no variation that unsorts it is reported or replayed.
 
-`sorted_by` needs no promise and has no limit.
+Comparing every pair takes quadratic time and memory, in every run. These are rough times for a steady `check` of one sort of integers, with its 100 runs, in an optimized build. A test can take about twice as long, and a costlier comparison takes longer in proportion. Narrowing a finding can add up to `max_narrowing_runs` more runs.
+
+| Items | By `<` | By "divides" |
+|-|-|-|
+| 100 | 1 ms | 5 ms |
+| 1,000 | 75 ms | 0.5 s |
+| 10,000 | 15 s | 1 minute |
+
+With the promise, a check of 200,000 items takes about 0.4 s. `sorted_by` needs no promise and has no limit.
 
 ## Running a test
 | Call | What it does |
@@ -80,7 +88,8 @@ The proofs about items are for one record type, with an integer key and the comp
 These hold whatever variations are searched for or replayed.
 - A listing or a sort has exactly the items that it was given.
 - `sorted_by` is sorted.
-- `sorted_with` is sorted if its comparison is a strict weak order, or the `<=` form of one. With up to `max_checked_size` items, it's sorted under any rule that has no cycle. Otherwise its order isn't proved, and may be wrong.
+- Without the promise, every answer of `sorted_with` is sorted under any rule that has no cycle, and a list of over `max_checked_size` items gets no answer.
+- With the promise, it's sorted at any length if its comparison is a strict weak order, or the `<=` form of one.
 - A choice is one of the candidates, and is none only if there are none. `min_by` and `max_by` pick an item with the smallest or largest key.
 - A fresh identifier is positive, and differs from every other one of its run.
 - An unchanged collection's stable listings at one site agree, whatever is asked between them.
@@ -90,11 +99,12 @@ A `Run.conventional()` is proved to give the conventional answers in the table a
 It's checked on every call, by running the test again, that all of a finding's variations are made and change the result with everything else conventional, and that the result changes back without them.
 
 The rest is only tested:
-- that legal variations are made at all, since the proofs would allow refusing them, and that each legal order of a short sort can come up
+- that legal variations are made at all, since the proofs would allow refusing them, and that each legal order can come up. That's tried in full for short sorts, and for any three items of longer ones
+- that `sorted_with` does answer a list that's within its limit or has the promise, and that a refusal comes at once and says why (test/refusal.sh)
 - that the search finds a dependence, and that a finding needs each of its variations
 - that a stable collection keeps its order when its equal items print in different orders, as Sets do
 - that no site is blamed for a result that changes by itself
-- that a test which relies only on what's promised isn't reported, even if it returns a NaN or sorts a long list by a partial order
+- that a test which relies only on what's promised isn't reported, even if it returns a NaN or falsely promises a weak order
 - that a replay gives the answers that the reported run got, and that the line to replay compiles when it's pasted (test/paste.sh)
 - the wording of reports
 
