@@ -1,7 +1,7 @@
 # Notes
 
 ## Open questions about the spec
-- **Does a refused sort have to give its site and sizes in an optimized build too?** Stet shows a panic's values only in a test or a development build. Elsewhere the message gives both ways on, but has placeholders for the site, the size and the limit. The alternative is to log them first, but then every program that sorts would have to grant this package `may use Log`, so I didn't.
+None.
 
 ## Rules that must always hold
 1. A listing has exactly the items that I gave it.
@@ -12,6 +12,10 @@
 6. The variations in a report reproduce the failure, with everything else conventional.
 7. A test that relies only on what's promised is never reported.
 8. Any legal order or choice can come up in a search, unless I made a false promise or my sort's rule has a cycle. But a stable collection keeps its old order after a change that only rearranges each item's printed characters, such as (1, 2) to (2, 1).
+9. A site that I accepted is never varied, named in a finding, or listed as varied.
+10. When I replay a finding, every site that I accepted gives its conventional answers. For an identifier, that means that the run's nth is n.
+11. Each finding of a survey reproduces by itself, with everything else conventional, and no two share a site.
+12. If I accept just the list that a complete survey gave, my repeatable test is steady under otherwise equal options.
 
 ## Other rules
 - A stable collection is its site and its items in their given order. So the same items at another site, or given in another order, are another collection.
@@ -28,6 +32,11 @@
 - If the test fails during a replay, that failure is passed on, even if a variation went unused.
 - A variation prints as code, in which a site's name has an escape for anything that isn't printable ASCII.
 - A list that's too long is refused before any of its items are compared. That stops a whole search, even if only a varied run gets such a list.
+- A refused sort needn't show its site and sizes in an optimized build.
 - If a comparison has a cycle, no order is sorted. The answer still has exactly its items, and only ties are varied.
 - A replay compares each pair that a variation of `sorted_with` overturns, however long the list is. So it's slow for a large finding that was cut short.
 - If a change turns out to come from unsorting a list whose promise is false, the search starts again and compares those pairs too. That can double `runs` and `max_narrowing_runs`.
+- A run that gives an accepted site's identifier to another site is no grounds for a finding. The accepted site gets an earlier number that's still unused.
+- An unrepeatable survey fails with `Unrepeatable`, as `check` does. Only a failure in its very first run is passed on, and one in a later conventional run makes it unrepeatable.
+- An incomplete survey has the findings that it came to first, which needn't be the ones that the test reaches first.
+- In the list to accept, one finding's sites are in the order of its variations.
