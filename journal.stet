@@ -3,28 +3,38 @@ import ./explain { explain }
 import ./plan { Plan, Question }
 import ./variation { Swap, Variation }
 
+// The sites that are never varied. All the runs of a search share them.
+pub type Accepted = Frozen<Set<Text>>
+
 // Printing items is slow, so `explanations` is only filled in if `is_explaining`. Checking each
 // pair that a swap overturns is slow too, so for a sort with a promised weak order that's only done
 // if `is_careful`.
+//
+// A run `is_spoiled` once an accepted site has found its identifier already given out.
 pub type Journal {
   plan: Plan,
+  accepted: Accepted?,
   is_explaining: Bool,
   pub readonly is_careful: Bool,
   call_counts: Map<Text, Size> = Map(),
   pub readonly variations: List<Variation> = [],
   pub readonly explanations: List<Text> = [],
+  pub readonly is_spoiled: Bool = false,
 }
 
 pub fn Journal.new(
   take plan: Plan,
+  take accepted: Accepted? = none,
   is_explaining: Bool = false,
   is_careful: Bool = false,
 ) -> Journal {
-  Journal { plan, is_explaining, is_careful }
+  Journal { plan, accepted, is_explaining, is_careful }
 }
 
+pub fn Journal.accepts(self, site: Str) -> Bool { @accepted is some(sites) and sites.has(site) }
+
 // Counts a call, and returns the swaps to make in its answer. These are all that the plan proposes,
-// or none if those would make the answer illegal.
+// or none if the site is accepted or those would make the answer illegal.
 pub fn Journal.ask(
   edit self,
   site: Str,
@@ -33,13 +43,20 @@ pub fn Journal.ask(
   are_legal: fn([Swap]) -> Bool,
 ) -> List<Swap> {
   call = @count_call(site)
+
+  // The plan is asked even about an accepted site, so that the others get the same random numbers
+  // as they would if it weren't.
   swaps = @plan.propose(site, call, question)
-  if swaps.is_empty() or not are_legal(swaps) { return [] }
+  if swaps.is_empty() or @accepts(site) or not are_legal(swaps) { return [] }
 
   varied = Variation { site, call, swaps }
   if @is_explaining { @explanations.push(explain(varied, question, label_at)) }
   @variations.push(varied)
   swaps
+}
+
+pub fn Journal.record_id(edit self, site: Str, id: Int, conventional: Int) {
+  if @accepts(site) and id != conventional { @is_spoiled = true }
 }
 
 pub spec fn Journal.is_conventional(self) -> Bool { @plan.is_conventional() }

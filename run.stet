@@ -232,7 +232,9 @@ pub fn Run.fresh_id(edit self, site: Str) -> Int {
     swaps => { swaps is [Swap { first: 0, .. }] },
   )
 
-  @ids.issue(moved_to_front(swaps))
+  id = @ids.issue(moved_to_front(swaps))
+  @journal.record_id(site, id, @ids.issued)
+  id
 }
 
 // Whether `fresh_id` could still return this identifier.

@@ -3,7 +3,7 @@
 
 pub module
 
-import ./journal { Journal }
+import ./journal { Accepted, Journal }
 import ./narrow { OutOfRuns, narrow }
 import ./plan { follow }
 import ./run as runs
@@ -17,9 +17,13 @@ pub type Variation = variation.Variation
 
 // `runs` is how many times to vary the test before deciding that it's steady, and
 // `max_narrowing_runs` is how many more it may take to narrow a change. The same seed makes the
-// same runs.
-pub data Options { runs: Int = 100, seed: Int = 0, max_narrowing_runs: Size = 10_000 }
-  where runs >= 1
+// same runs. The sites that are named in `accepted` are never varied.
+pub data Options {
+  runs: Int = 100,
+  seed: Int = 0,
+  max_narrowing_runs: Size = 10_000,
+  accepted: List<Text> = [],
+} where runs >= 1
 
 // `unrepeatable` means that the result changed even with the same answers, so the test depends on
 // something that it doesn't ask the Run for.
@@ -85,6 +89,7 @@ pub fn investigate<R: Equal + Shown + Owned, E: Shown>(
 ) -> Verdict<R> fails E {
   var first_run = Run.conventional()
   conventional = test_case(edit first_run)
+  accepted = Frozen.of(Set.of(options.accepted))
   if run_trial(Journal(follow([])), conventional, test_case).change is not none {
     return :unrepeatable
   }
@@ -94,7 +99,7 @@ pub fn investigate<R: Equal + Shown + Owned, E: Shown>(
   for is_careful in [false, true] {
     var varied_sites = Set<Text>()
     var found = search(options.runs, options.seed, plan => {
-      trial = run_trial(Journal(plan, is_careful: is_careful), conventional, test_case)
+      trial = run_trial(Journal(plan, accepted, is_careful: is_careful), conventional, test_case)
       for each in trial.journal.variations { varied_sites.add(each.site) }
       trial.culprits()
     }) else return :steady(Steady { result: conventional, varied_sites: varied_sites.keys() })
@@ -103,12 +108,12 @@ pub fn investigate<R: Equal + Shown + Owned, E: Shown>(
     narrow(edit found, options.runs, options.seed, plan => {
       if runs_left == 0 { fail OutOfRuns {} }
       runs_left -= 1
-      run_trial(Journal(plan, is_careful: is_careful), conventional, test_case).culprits()
+      run_trial(Journal(plan, accepted, is_careful: is_careful), conventional, test_case).culprits()
     }) catch OutOfRuns(_) {
       was_cut_short = true
     }
 
-    if confirm(found, was_cut_short, conventional, test_case) is some(finding) {
+    if confirm(found, was_cut_short, accepted, conventional, test_case) is some(finding) {
       if not is_repeatable(found, is_careful, conventional, test_case) { break }
       return :depends(finding)
     }
@@ -131,17 +136,19 @@ fn unsorts<R: Equal + Shown + Owned, E: Shown>(
 }
 
 // Returns a finding only if these variations all fit and change the result, with everything else
-// conventional.
+// conventional, and leave the accepted sites their identifiers.
 fn confirm<R: Equal + Shown + Owned, E: Shown>(
   variations: [Variation],
   was_cut_short: Bool,
+  accepted: Accepted,
   conventional: R,
   test_case: fn(edit Run) -> R fails E,
 ) -> Finding? {
-  journal = Journal(follow(variations), is_explaining: true, is_careful: true)
+  journal = Journal(follow(variations), accepted, is_explaining: true, is_careful: true)
   trial = run_trial(journal, conventional, test_case)
   varied = try trial.change
   if variations.is_empty() or trial.journal.variations != variations { return none }
+  if trial.journal.is_spoiled { return none }
   causes = trial.journal.explanations
   Finding { causes, conventional: "returned {conventional}", varied, variations, was_cut_short }
 }

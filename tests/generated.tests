@@ -1,6 +1,6 @@
 // Tries the package's rules on generated tests, each of which is a list of calls.
 import shakeout { Options, Run, Swap, UnusedVariation, Variation, check, investigate, replay }
-import ./helpers { finding_in }
+import ./helpers { finding_in, sites_in, steady_in }
 
 type Site = a | b  // With only two, calls often share a site.
 
@@ -72,9 +72,10 @@ fn are_legal(answers: [(Call, List<Int>)]) -> Bool {
   every at, (call, given) in answers { is_legal(call, given, answers[..at]) }
 }
 
-test "conventional answers are the ones that plain code gives" (calls: Calls) {
-  var run = Run.conventional(), id_count = 0
-  for (call, given) in answer_all(edit run, calls) {
+// Expects each answer at these sites to be the one that plain code gives.
+fn expect_conventional(answers: [(Call, List<Int>)], sites: [Site]) {
+  var id_count = 0
+  for (call, given) in answers {
     items = numbers_of(call)
     if call.kind == :fresh_id { id_count += 1 }
     expected: List<Int> = match call.kind {
@@ -86,8 +87,13 @@ test "conventional answers are the ones that plain code gives" (calls: Calls) {
       :fresh_id => [id_count]
     }
 
-    expect given == expected
+    if sites.has(call.site) { expect given == expected }
   }
+}
+
+test "conventional answers are the ones that plain code gives" (calls: Calls) {
+  var run = Run.conventional()
+  expect_conventional(answer_all(edit run, calls), Site.all)
 }
 
 test "a test that relies only on legal answers is never reported" (calls: Calls, seed: Int) {
@@ -116,13 +122,21 @@ fn result_with<R: Owned>(variations: [Variation], test_case: fn(edit Run) -> R) 
 // A test that depends on its answers in an irregular way. They also decide which calls it makes, so
 // restoring one variation moves the calls that the others are about.
 fn tangled(edit run: Run, calls: [Call], rarity: Int) -> Bool {
-  var digest = 0
+  tangle(edit run, calls).digest % rarity == 1
+}
+
+data Tangle { digest: Int, answers: List<(Call, List<Int>)> }
+
+fn tangle(edit run: Run, calls: [Call]) -> Tangle {
+  var digest = 0, answers = List<(Call, List<Int>)>()
   for call in calls.repeat(2) {
-    if digest % 5 == 4 { _ = answer(edit run, call) }
-    for item in answer(edit run, call) { digest = (digest * 31 + item) % 1_000_003 }
+    if digest % 5 == 4 { answers.push((call, answer(edit run, call))) }
+    given = answer(edit run, call)
+    for item in given { digest = (digest * 31 + item) % 1_000_003 }
+    answers.push((call, given))
   }
 
-  digest % rarity == 1
+  Tangle { digest, answers }
 }
 
 test "a finding reproduces, and needs each of its variations" (calls: Calls, seed: Int) {
@@ -149,6 +163,33 @@ test "a finding reproduces wherever narrowing is cut short" (calls: Calls, seed:
   expect finding.conventional == "returned {replay([], run => tangled(edit run, calls, 2))}"
   expect finding.varied
     == "returned {replay(finding.variations, run => tangled(edit run, calls, 2))}"
+}
+
+test "answers stay legal beside an accepted site, which isn't varied" (calls: Calls, seed: Int) {
+  steady = steady_in(investigate(Options { runs: 10, seed, accepted: ["a"] }, run => {
+    expect are_legal(answer_all(edit run, calls))
+    true
+  }))
+
+  expect not steady.varied_sites.has("a")
+}
+
+test "an accepted site is conventional in a finding's replay" (drawn: Calls, seed: Int) {
+  calls = if each(false, true) {
+    drawn.map(call => Call { ..call, kind: :fresh_id })
+  } else {
+    drawn
+  }
+
+  options = Options { runs: 30, seed, max_narrowing_runs: each(0, 5, 10_000), accepted: ["a"] }
+  verdict = investigate(options, run => tangled(edit run, calls, 7))
+  expect verdict is not :unrepeatable
+  :depends(finding) = verdict else return
+
+  expect not sites_in(finding).has("a")
+  replayed = replay(finding.variations, run => tangle(edit run, calls))
+  expect (replayed.digest % 7 == 1) != replay([], run => tangled(edit run, calls, 7))
+  expect_conventional(replayed.answers, [:a])
 }
 
 // Only a random run picks the middle candidate. That run is reported whole, with no narrowing.
