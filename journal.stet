@@ -10,7 +10,8 @@ pub type Accepted = Frozen<Set<Text>>
 // pair that a swap overturns is slow too, so for a sort with a promised weak order that's only done
 // if `is_careful`.
 //
-// A run `is_spoiled` once an accepted site has found its identifier already given out.
+// `due_ids` has the conventional identifier for each call at an accepted site. A run `is_spoiled`
+// if one of those had already been given out.
 pub type Journal {
   plan: Plan,
   accepted: Accepted?,
@@ -19,6 +20,7 @@ pub type Journal {
   call_counts: Map<Text, Size> = Map(),
   pub readonly variations: List<Variation> = [],
   pub readonly explanations: List<Text> = [],
+  pub readonly due_ids: List<Int> = [],
   pub readonly is_spoiled: Bool = false,
 }
 
@@ -56,7 +58,9 @@ pub fn Journal.ask(
 }
 
 pub fn Journal.record_id(edit self, site: Str, id: Int, conventional: Int) {
-  if @accepts(site) and id != conventional { @is_spoiled = true }
+  if not @accepts(site) { return }
+  @due_ids.push(conventional)
+  if id != conventional { @is_spoiled = true }
 }
 
 pub spec fn Journal.is_conventional(self) -> Bool { @plan.is_conventional() }

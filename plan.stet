@@ -20,6 +20,7 @@ pub type Plan =
   | reversing
   | shuffling(random.Rng)
   | only_at(Set<Text>, Plan)
+  | sparing(Set<Int>, Plan)  // No identifier jumps ahead to one of these.
 
 // Proposes these variations, and leaves every other answer conventional.
 pub fn follow(variations: [Variation]) -> Plan {
@@ -34,6 +35,11 @@ pub fn Plan.propose(edit self, site: Str, call: Size, question: Question) -> Lis
     :reversing => reversal(question)
     :shuffling(rng) => shuffle(question, edit rng)
     :only_at(sites, plan) => if sites.has(site) { plan.propose(site, call, question) } else { [] }
+    :sparing(ids, plan) => {
+      swaps = plan.propose(site, call, question)
+      :identifier(issued) = question else return swaps
+      swaps.filter(swap => not ids.has(issued + 1 + swap.second))
+    }
   }
 }
 

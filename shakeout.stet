@@ -6,6 +6,7 @@ pub module
 import ./journal { Accepted, Journal }
 import ./narrow { OutOfRuns, narrow }
 import ./plan { follow }
+import ./retry { until_unspoiled }
 import ./run as runs
 import ./search { search }
 import ./trial { run_trial }
@@ -90,25 +91,32 @@ pub fn investigate<R: Equal + Shown + Owned, E: Shown>(
   var first_run = Run.conventional()
   conventional = test_case(edit first_run)
   accepted = Frozen.of(Set.of(options.accepted))
-  if run_trial(Journal(follow([])), conventional, test_case).change is not none {
-    return :unrepeatable
-  }
+  repeat = run_trial(Journal(follow([]), accepted), conventional, test_case)
+  if repeat.change is not none { return :unrepeatable }
+  usual_ids = repeat.journal.due_ids
 
   // For speed, a sort's promise of a weak order is trusted at first. If a change turns out to come
   // from leaving a list unsorted, the search starts again with care.
   for is_careful in [false, true] {
     var varied_sites = Set<Text>()
     var found = search(options.runs, options.seed, plan => {
-      trial = run_trial(Journal(plan, accepted, is_careful: is_careful), conventional, test_case)
+      trial = until_unspoiled(plan, accepted, usual_ids, tried => {
+        run_trial(Journal(tried, accepted, is_careful: is_careful), conventional, test_case)
+      })
+
       for each in trial.journal.variations { varied_sites.add(each.site) }
       trial.culprits()
     }) else return :steady(Steady { result: conventional, varied_sites: varied_sites.keys() })
 
     var runs_left = options.max_narrowing_runs, was_cut_short = false
     narrow(edit found, options.runs, options.seed, plan => {
-      if runs_left == 0 { fail OutOfRuns {} }
-      runs_left -= 1
-      run_trial(Journal(plan, accepted, is_careful: is_careful), conventional, test_case).culprits()
+      trial = until_unspoiled(plan, accepted, usual_ids, tried => {
+        if runs_left == 0 { fail OutOfRuns {} }
+        runs_left -= 1
+        run_trial(Journal(tried, accepted, is_careful: is_careful), conventional, test_case)
+      })
+
+      trial.culprits()
     }) catch OutOfRuns(_) {
       was_cut_short = true
     }
