@@ -70,3 +70,6 @@ pub fn Journal.count_call(edit self, site: Str) -> Size {
   count += 1
   count
 }
+
+// The sites that have been called, in the order of their first calls.
+pub fn Journal.sites(self) -> List<Text> { @call_counts.keys() }

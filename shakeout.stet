@@ -3,8 +3,10 @@
 
 pub module
 
+part survey
+
 import ./journal { Accepted, Journal }
-import ./narrow { OutOfRuns, narrow }
+import ./narrow { OutOfRuns, narrow, sites_of }
 import ./plan { follow }
 import ./retry { until_unspoiled }
 import ./run as runs
@@ -18,13 +20,15 @@ pub type Variation = variation.Variation
 
 // `runs` is how many times to vary the test before deciding that it's steady, and
 // `max_narrowing_runs` is how many more it may take to narrow a change. The same seed makes the
-// same runs. The sites that are named in `accepted` are never varied.
+// same runs. The sites that are named in `accepted` are never varied. A survey stops at
+// `max_findings`.
 pub data Options {
   runs: Int = 100,
   seed: Int = 0,
   max_narrowing_runs: Size = 10_000,
   accepted: List<Text> = [],
-} where runs >= 1
+  max_findings: Int = 20,
+} where runs >= 1, max_findings >= 1
 
 // `unrepeatable` means that the result changed even with the same answers, so the test depends on
 // something that it doesn't ask the Run for.
@@ -90,6 +94,22 @@ pub fn investigate<R: Equal + Shown + Owned, E: Shown>(
 ) -> Verdict<R> fails E {
   var first_run = Run.conventional()
   conventional = test_case(edit first_run)
+  match find_accident(options, conventional, test_case) {
+    :steady(varied_sites) => :steady(Steady { result: conventional, varied_sites })
+    :depends(finding) => :depends(finding)
+    :unrepeatable => :unrepeatable
+  }
+}
+
+// A verdict without the result, which can't always be copied. A steady one has the varied sites.
+type Outcome = steady(List<Text>) | depends(Finding) | unrepeatable
+
+// One whole search, given the test's conventional result.
+fn find_accident<R: Equal + Shown + Owned, E: Shown>(
+  options: Options,
+  conventional: R,
+  test_case: fn(edit Run) -> R fails E,
+) -> Outcome {
   accepted = Frozen.of(Set.of(options.accepted))
   repeat = run_trial(Journal(follow([]), accepted), conventional, test_case)
   if repeat.change is not none { return :unrepeatable }
@@ -106,7 +126,7 @@ pub fn investigate<R: Equal + Shown + Owned, E: Shown>(
 
       for each in trial.journal.variations { varied_sites.add(each.site) }
       trial.culprits()
-    }) else return :steady(Steady { result: conventional, varied_sites: varied_sites.keys() })
+    }) else return :steady(varied_sites.keys())
 
     var runs_left = options.max_narrowing_runs, was_cut_short = false
     narrow(edit found, options.runs, options.seed, plan => {

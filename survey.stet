@@ -1,0 +1,58 @@
+// Finds all of a test's accidents, by accepting each one and searching again.
+
+part of shakeout
+
+// `result` is the conventional one. The findings are in the order that the conventional run reaches
+// their sites, and no two share a site. It `is_complete` if the remaining sites were steady.
+pub data Survey<R> { result: R, findings: List<Finding>, is_complete: Bool }
+
+// Returns every accident that it can find in a test, up to `max_findings`. A failure in the first
+// run is passed on.
+pub fn survey<R: Equal + Shown + Owned, E: Shown>(
+  options: Options = Options {},
+  test_case: fn(edit Run) -> R fails E,
+) -> Survey<R> fails E | Unrepeatable {
+  var first_run = Run.conventional()
+  conventional = test_case(edit first_run)
+
+  var findings = List<Finding>(), is_complete = true
+  while finding_beyond(options.accepted + sites_in(findings), options, conventional, test_case)
+      is some(finding) {
+    if findings.size == options.max_findings {
+      is_complete = false
+      break
+    }
+
+    findings.push(finding)
+  }
+
+  sort_by_first_site(edit findings, runs.finish(first_run).sites())
+  Survey { result: conventional, findings, is_complete }
+}
+
+// Makes just the search that `check` would with these sites accepted. Nothing carries over from an
+// earlier one, or a list that's steady here might not be for `check`.
+fn finding_beyond<R: Equal + Shown + Owned, E: Shown>(
+  take accepted: List<Text>,
+  options: Options,
+  conventional: R,
+  test_case: fn(edit Run) -> R fails E,
+) -> Finding? {
+  match find_accident(Options { ..options, accepted }, conventional, test_case) {
+    :steady(_) => none
+    :depends(finding) => finding
+    :unrepeatable => fail Unrepeatable {}
+  }
+}
+
+fn sites_in(findings: [Finding]) -> List<Text> {
+  findings.flat_map(finding => sites_of(finding.variations).keys())
+}
+
+// A finding goes last if none of its sites was reached, which takes a test that keeps state.
+fn sort_by_first_site(edit findings: [Finding], reached: [Text]) {
+  findings.sort_by(finding => {
+    sites = sites_of(finding.variations)
+    reached.find_where(site => sites.has(site)) else reached.size
+  })
+}
