@@ -4,7 +4,16 @@ part of shakeout
 
 // `result` is the conventional one. The findings are in the order that the conventional run reaches
 // their sites, and no two share a site. It `is_complete` if the remaining sites were steady.
-pub data Survey<R> { result: R, findings: List<Finding>, is_complete: Bool }
+//
+// `needless` has the accepted names that the test is steady without, which only a complete survey
+// can tell. `to_accept` has the other accepted names, and then the findings' sites.
+pub data Survey<R> {
+  result: R,
+  findings: List<Finding>,
+  is_complete: Bool,
+  needless: List<Text>,
+  to_accept: List<Text>,
+}
 
 // Returns every accident that it can find in a test, up to `max_findings`. A failure in the first
 // run is passed on.
@@ -27,7 +36,21 @@ pub fn survey<R: Equal + Shown + Owned, E: Shown>(
   }
 
   sort_by_first_site(edit findings, runs.finish(first_run).sites())
-  Survey { result: conventional, findings, is_complete }
+
+  // Each name is tried without the needless ones before it, since two may each hide one accident.
+  given = Set.of(options.accepted).keys()
+  var to_accept = given + sites_in(findings), needless = List<Text>()
+  if is_complete {
+    for name in given {
+      others = to_accept.filter(other => other != name)
+      if finding_beyond(others, options, conventional, test_case) is none {
+        needless.push(name)
+        to_accept = others
+      }
+    }
+  }
+
+  Survey { result: conventional, findings, is_complete, needless, to_accept }
 }
 
 // Makes just the search that `check` would with these sites accepted. Nothing carries over from an

@@ -1,5 +1,5 @@
-import shakeout { Options, Run, Survey, Unrepeatable, replay, survey }
-import ./helpers { sites_in, three_accidents, trade }
+import shakeout { Options, Run, Survey, Unrepeatable, check, replay, survey }
+import ./helpers { sites_in, three_accidents }
 
 fn found_sites<R>(surveyed: Survey<R>) -> List<List<Text>> { surveyed.findings.map(sites_in) }
 
@@ -9,6 +9,7 @@ test "a survey finds each accident, and each one's replay changes only its own p
   surveyed = survey(three_accidents)
   expect surveyed.is_complete and surveyed.result == ("Ann,Bo,Cy", 1, "Ann", 6)
   expect found_sites(surveyed) == [["headers"], ["order"], ["server"]]
+  expect surveyed.to_accept == ["headers", "order", "server"] and surveyed.needless.is_empty()
   expect surveyed.findings.map(finding => replay(finding.variations, three_accidents))
     == [("Bo,Ann,Cy", 1, "Ann", 6), ("Ann,Bo,Cy", 2, "Ann", 6), ("Ann,Bo,Cy", 1, "Bo", 6)]
 }
@@ -16,12 +17,44 @@ test "a survey finds each accident, and each one's replay changes only its own p
 test "a test that asks for nothing has no findings" {
   surveyed = survey(_ => 7)
   expect surveyed.is_complete and surveyed.result == 7 and surveyed.findings.is_empty()
+  expect surveyed.to_accept.is_empty() and surveyed.needless.is_empty()
+}
+
+test "needless names are listed once, and left out of the list to accept" {
+  surveyed = survey(Options { accepted: ["sum", "server", "Headers", "sum"] }, three_accidents)
+  expect surveyed.is_complete and found_sites(surveyed) == [["headers"], ["order"]]
+  expect surveyed.needless == ["sum", "Headers"]
+  expect surveyed.to_accept == ["server", "headers", "order"]
+}
+
+test "an incomplete survey calls no name needless" {
+  surveyed =
+    survey(Options { accepted: ["sum", "server", "sum"], max_findings: 1 }, three_accidents)
+  expect not surveyed.is_complete and surveyed.needless.is_empty()
+  expect surveyed.to_accept == ["sum", "server", "order"]
 }
 
 fn product(edit run: Run) -> Int { bit(edit run, "a") * bit(edit run, "b") }
 
 test "two sites that only matter together are one finding" {
   expect found_sites(survey(product)) == [["a", "b"]]
+  expect survey(product).to_accept == ["a", "b"]
+}
+
+test "of two names that each hide one accident, only the first is needless" {
+  surveyed = survey(Options { accepted: ["b", "a"] }, product)
+  expect surveyed.is_complete and surveyed.findings.is_empty()
+  expect surveyed.needless == ["b"] and surveyed.to_accept == ["a"]
+}
+
+test "a name is needless if a finding's site hides its accident too" {
+  surveyed = survey(Options { accepted: ["b"] }, run => (product(edit run), bit(edit run, "a")))
+  expect surveyed.needless == ["b"] and surveyed.to_accept == ["a"]
+}
+
+test "a site that a finding varies twice is listed once" {
+  surveyed = survey(run => bit(edit run, "a") * bit(edit run, "a"))
+  expect found_sites(surveyed) == [["a", "a"]] and surveyed.to_accept == ["a"]
 }
 
 test "an accident stays hidden if it needs another finding's site" {
@@ -41,6 +74,7 @@ test "findings are in the order that the conventional run first reaches one of t
   })
 
   expect found_sites(surveyed) == [["a", "z"], ["m"], ["door", "behind"]]
+  expect surveyed.to_accept == ["a", "z", "m", "door", "behind"]
 }
 
 test "a finding goes last if the first run didn't reach it" {
@@ -71,8 +105,8 @@ test "a survey stops at max_findings, which is 20 by default" {
 
 test "a survey that just reaches its limit is complete" {
   surveyed = survey(Options { max_findings: 25 }, rows)
-  expect surveyed.is_complete and found_sites(surveyed).join([]) == row_names()
-  expect surveyed.findings.size == 25
+  expect surveyed.is_complete and surveyed.to_accept == row_names()
+  expect found_sites(surveyed) == row_names().map(name => [name].list())
 }
 
 test "each finding has its own allowance of runs" {
@@ -111,7 +145,7 @@ fn survey_until_change(options: Options, good_runs: Int, breaks: Bool) -> Int {
 }
 
 test "a change at any point of a survey makes all of it unrepeatable" {
-  options = Options { runs: 2, max_findings: each(1, 20) }
+  options = Options { runs: 2, accepted: ["server", "sum"], max_findings: each(1, 20) }
   breaks = each(false, true)
   for good_runs in 1..survey_until_change(options, Int.max_value(), breaks) {
     expect survey_until_change(options, good_runs, breaks) fails Unrepeatable {}
@@ -120,4 +154,80 @@ test "a change at any point of a survey makes all of it unrepeatable" {
 
 test "a failure in a survey's conventional run is passed on" {
   expect survey_until_change(Options {}, 0, true) fails Broken {}
+}
+
+// A generated test makes these calls, and each part of its result says whether all of the calls for
+// that part gave odd answers. So parts can share sites, or need several.
+type Site = a | b | c | d | e
+type Kind = listing | choice | identifier | second_identifier_if_odd
+type Part = Int where 0 <= it <= 3
+data Call { site: Site, kind: Kind, part: Part? }
+type Calls = List<Call> where it.size <= 8
+type Sites = List<Site> where it.size <= 3
+
+// `unusual_sites` are those that gave an answer that isn't conventional.
+data Played { parts: List<Bool>, unusual_sites: Set<Text> }
+
+fn play(edit run: Run, calls: [Call]) -> Played {
+  var parts = List.filled(4, true), unusual_sites = Set<Text>(), id_count = 0
+  for call in calls {
+    site = call.site.name
+    var answer = 0, usual = 0
+    match call.kind {
+      :listing => answer = run.listing(site, [0, 2, 1, 4])[0]
+      :choice => answer = bit(edit run, site)
+      :identifier | :second_identifier_if_odd => {
+        answer = run.fresh_id(site)
+        id_count += 1
+        usual = id_count
+      }
+    }
+
+    if answer != usual { unusual_sites.add(site) }
+    if call.part is some(part) and answer % 2 == 0 { parts[part] = false }
+    if call.kind == :second_identifier_if_odd and answer % 2 == 1 {
+      id_count += 1
+      if run.fresh_id(site) != id_count { unusual_sites.add(site) }
+    }
+  }
+
+  Played { parts, unusual_sites }
+}
+
+test "each finding reproduces by itself, and leaves the accepted sites conventional" (
+  calls: Calls,
+  sites: Sites,
+  seed: Int,
+) {
+  accepted = sites.map(site => "{site.name}")
+  options = Options { runs: 20, seed, max_narrowing_runs: each(0, 10_000), accepted }
+  surveyed = survey(options, run => play(edit run, calls).parts)
+  expect surveyed.is_complete and surveyed.result == replay([], run => play(edit run, calls).parts)
+
+  var taken = Set.of(accepted)
+  for finding in surveyed.findings {
+    replayed = replay(finding.variations, run => play(edit run, calls))
+    expect replayed.parts != surveyed.result and finding.varied == "returned {replayed.parts}"
+    expect not accepted.any(site => replayed.unusual_sites.has(site))
+    expect not sites_in(finding).any(site => taken.has(site))
+    taken.extend(sites_in(finding))
+  }
+}
+
+// With few runs, accidents are often missed, and then any difference between two searches shows.
+test "a test is steady with just the list that its survey gave" (
+  calls: Calls,
+  sites: Sites,
+  seed: Int,
+) {
+  options = Options { runs: each(2, 3, 20), seed, accepted: sites.map(site => "{site.name}") }
+  surveyed = survey(options, run => play(edit run, calls).parts)
+  expect surveyed.is_complete and Set.of(surveyed.to_accept).size == surveyed.to_accept.size
+  expect check(
+    Options { ..options, accepted: surveyed.to_accept },
+    run => play(edit run, calls).parts,
+  ) == surveyed.result
+  for name in options.accepted {
+    expect surveyed.needless.has(name) != surveyed.to_accept.has(name)
+  }
 }
