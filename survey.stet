@@ -15,6 +15,22 @@ pub data Survey<R> {
   to_accept: List<Text>,
 }
 
+Survey<R> is Shown {
+  fn text(self) -> Text {
+    count = @findings.size.with_noun("finding", "findings")
+    state = if @is_complete { "complete" } else { "incomplete, since it stopped at max_findings" }
+    var printed = "The survey has {count}, and is {state}.\n\n"
+    for finding in @findings { printed.add("{finding}\n\n") }
+    if not @needless.is_empty() {
+      printed.add("These names are needless: {as_code(@needless)}\n")
+    }
+
+    printed + "To accept from now on: {as_code(@to_accept)}"
+  }
+}
+
+fn as_code(names: [Text]) -> Text { "[{names.map(name => variation.literal(name)).join(", ")}]" }
+
 // Returns every accident that it can find in a test, up to `max_findings`. A failure in the first
 // run is passed on.
 pub fn survey<R: Equal + Shown + Owned, E: Shown>(

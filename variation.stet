@@ -17,7 +17,7 @@ Variation is Shown {
 
 // Writes text as a string literal. A record's own printing won't do, since it leaves braces as they
 // are. Source code also refuses some look-alikes and invisible characters, so this keeps to ASCII.
-fn literal(text: Str) -> Text {
+pub fn literal(text: Str) -> Text {
   escaped = text.chars.map(char => match char {
     '"' | '\\' | '{' | '}' => "\\{char}"
     '\n' => "\\n"

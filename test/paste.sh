@@ -1,6 +1,6 @@
 #!/bin/sh
 # Pastes a report's "To replay it" line into a program, as a user would, and expects that program to
-# compile and to reproduce the change.
+# compile and to reproduce the change. Then does the same with a survey's list to accept.
 set -eu
 folder=tmp/paste.$$
 mkdir -p "$folder"
@@ -21,6 +21,9 @@ pub fn is_overturned(edit run: Run) -> Bool {
   sorted = run.sorted_by("sort", [0, 1, 2, 3], n => n / 2)
   not firsts.has(1) and sorted == [1, 0, 3, 2]
 }
+
+// This has an accident at every site.
+pub fn leaders(edit run: Run) -> List<Int> { sites().map(site => run.listing(site, [1, 2])[0]) }
 END
 
 cat > "$folder/report.stet" <<'END'
@@ -47,3 +50,26 @@ END
 
 replayed=$(stet run "$folder/replay.stet")
 [ "$replayed" = "false true" ] || { echo "expected: false true, got: $replayed"; exit 1; }
+
+cat > "$folder/survey.stet" <<'END'
+import shakeout
+import ./subject { leaders }
+
+fn main() { Console.print("{shakeout.survey(leaders)}") }
+END
+
+stet run "$folder/survey.stet" > "$folder/survey.txt"
+pasted=$(LC_ALL=C sed -n '$s/^To accept from now on: //p' "$folder/survey.txt")
+
+cat > "$folder/accept.stet" <<END
+import shakeout { Options }
+import ./subject { leaders }
+
+fn main() {
+  options = Options { accepted: $pasted }
+  Console.print("{shakeout.check(options, leaders)}")
+}
+END
+
+checked=$(stet run "$folder/accept.stet")
+[ "$checked" = "[1, 1, 1, 1, 1]" ] || { echo "expected: [1, 1, 1, 1, 1], got: $checked"; exit 1; }

@@ -1,5 +1,7 @@
-import shakeout { Finding, Options, Run, Unrepeatable, UnusedVariation, check, investigate, replay }
-import ./helpers { finding_in, trade }
+import shakeout {
+  Finding, Options, Run, Unrepeatable, UnusedVariation, check, investigate, replay, survey,
+}
+import ./helpers { finding_in, three_accidents, trade }
 
 const names: List<Text> = ["ann", "bo", "cy"]
 
@@ -88,4 +90,26 @@ test "the other failures say what went wrong" {
 
   variation = trade("a", 0, 1)
   expect "{UnusedVariation { variation }}" == "the test has no answer that fits {variation}"
+}
+
+test "a survey prints its findings, the needless names, and last the list to accept" {
+  surveyed = survey(Options { accepted: ["sum", "server", "/\{id}"] }, three_accidents)
+  expect "{surveyed}".split_text("\n\n").map(paragraph => "{paragraph}") == [
+    "The survey has 2 findings, and is complete.",
+    "{surveyed.findings[0]}",
+    "{surveyed.findings[1]}",
+    `These names are needless: ["sum", "/\{id\}"]`
+      + "\n"
+      + `To accept from now on: ["server", "headers", "order"]`,
+  ]
+}
+
+test "a survey says if it's incomplete" {
+  expect "{survey(Options { max_findings: 1 }, three_accidents)}".lines()[0]
+    == "The survey has 1 finding, and is incomplete, since it stopped at max_findings."
+}
+
+test "a survey with nothing to report still ends with a list" {
+  expect "{survey(_ => 7)}".lines()
+    == ["The survey has 0 findings, and is complete.", "", "To accept from now on: []"]
 }
