@@ -3,8 +3,13 @@ import ./explain { explain }
 import ./plan { Plan, Question }
 import ./variation { Swap, Variation }
 
-// The sites that are never varied. All the runs of a search share them.
-pub type Accepted = Frozen<Set<Text>>
+// The sites that are never varied. All the runs of a search share them. It's none if there aren't
+// any, which saves a lookup in each call.
+pub type Accepted = Frozen<Set<Text>>?
+
+pub fn accepting(names: [Text]) -> Accepted {
+  if names.is_empty() { none } else { Frozen.of(Set.of(names)) }
+}
 
 // Printing items is slow, so `explanations` is only filled in if `is_explaining`. Checking each
 // pair that a swap overturns is slow too, so for a sort with a promised weak order that's only done
@@ -14,7 +19,7 @@ pub type Accepted = Frozen<Set<Text>>
 // if one of those had already been given out.
 pub type Journal {
   plan: Plan,
-  accepted: Accepted?,
+  accepted: Accepted,
   is_explaining: Bool,
   pub readonly is_careful: Bool,
   call_counts: Map<Text, Size> = Map(),
@@ -26,14 +31,16 @@ pub type Journal {
 
 pub fn Journal.new(
   take plan: Plan,
-  take accepted: Accepted? = none,
+  take accepted: Accepted = none,
   is_explaining: Bool = false,
   is_careful: Bool = false,
 ) -> Journal {
   Journal { plan, accepted, is_explaining, is_careful }
 }
 
-pub fn Journal.accepts(self, site: Str) -> Bool { @accepted is some(sites) and sites.has(site) }
+pub inline fn Journal.accepts(self, site: Str) -> Bool {
+  @accepted is some(sites) and sites.has(site)
+}
 
 // Counts a call, and returns the swaps to make in its answer. These are all that the plan proposes,
 // or none if the site is accepted or those would make the answer illegal.

@@ -13,7 +13,7 @@ pub fn until_unspoiled<E>(
   usual_ids: [Int],
   attempt: fn(take Plan) -> Trial fails E,
 ) -> Trial fails E {
-  if accepted.is_empty() { return attempt(plan) }  // This saves copying the plan.
+  if accepted is none { return attempt(plan) }  // This saves copying the plan.
 
   // Nothing is spared at first, so that a wrong guess can't rule out a good run.
   var trial = attempt(plan)

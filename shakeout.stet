@@ -5,7 +5,7 @@ pub module
 
 part survey
 
-import ./journal { Accepted, Journal }
+import ./journal { Accepted, Journal, accepting }
 import ./narrow { OutOfRuns, narrow, sites_of }
 import ./plan { follow }
 import ./retry { until_unspoiled }
@@ -110,7 +110,7 @@ fn find_accident<R: Equal + Shown + Owned, E: Shown>(
   conventional: R,
   test_case: fn(edit Run) -> R fails E,
 ) -> Outcome {
-  accepted = Frozen.of(Set.of(options.accepted))
+  accepted = accepting(options.accepted)
   repeat = run_trial(Journal(follow([]), accepted), conventional, test_case)
   if repeat.change is not none { return :unrepeatable }
   usual_ids = repeat.journal.due_ids

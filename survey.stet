@@ -40,22 +40,22 @@ pub fn survey<R: Equal + Shown + Owned, E: Shown>(
   var first_run = Run.conventional()
   conventional = test_case(edit first_run)
 
-  var findings = List<Finding>(), is_complete = true
-  while finding_beyond(options.accepted + sites_in(findings), options, conventional, test_case)
-      is some(finding) {
+  given = Set.of(options.accepted).keys()
+  var accepted = copy given, findings = List<Finding>(), is_complete = true
+  while finding_beyond(accepted, options, conventional, test_case) is some(finding) {
     if findings.size == options.max_findings {
       is_complete = false
       break
     }
 
+    accepted.append(sites_in(finding))
     findings.push(finding)
   }
 
   sort_by_first_site(edit findings, runs.finish(first_run).sites())
 
   // Each name is tried without the needless ones before it, since two may each hide one accident.
-  given = Set.of(options.accepted).keys()
-  var to_accept = given + sites_in(findings), needless = List<Text>()
+  var to_accept = given + findings.flat_map(sites_in), needless = List<Text>()
   if is_complete {
     for name in given {
       others = to_accept.filter(other => other != name)
@@ -72,7 +72,7 @@ pub fn survey<R: Equal + Shown + Owned, E: Shown>(
 // Makes just the search that `check` would with these sites accepted. Nothing carries over from an
 // earlier one, or a list that's steady here might not be for `check`.
 fn finding_beyond<R: Equal + Shown + Owned, E: Shown>(
-  take accepted: List<Text>,
+  accepted: [Text],
   options: Options,
   conventional: R,
   test_case: fn(edit Run) -> R fails E,
@@ -84,9 +84,7 @@ fn finding_beyond<R: Equal + Shown + Owned, E: Shown>(
   }
 }
 
-fn sites_in(findings: [Finding]) -> List<Text> {
-  findings.flat_map(finding => sites_of(finding.variations).keys())
-}
+fn sites_in(finding: Finding) -> List<Text> { sites_of(finding.variations).keys() }
 
 // A finding goes last if none of its sites was reached, which takes a test that keeps state.
 fn sort_by_first_site(edit findings: [Finding], reached: [Text]) {
