@@ -21,7 +21,7 @@ fn difference<R: Equal + Shown>(outcome: R, conventional: R) -> Text? {
   if is_same_result(outcome, conventional) { none } else { "returned {outcome}" }
 }
 
-// Returns the variations that were made, if the result changed and they can be blamed for it.
+// Returns the variations that were made, if the result changed.
 pub fn Trial.culprits(take self) -> List<Variation>? {
-  if @change is none or @journal.is_spoiled { none } else { @journal.variations }
+  if @change is none { none } else { @journal.variations }
 }
