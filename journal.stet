@@ -28,6 +28,7 @@ pub type Journal {
   pub readonly due_ids: List<Int> = [],
   pub readonly is_spoiled: Bool = false,
 }
+  claim every varied in @variations { not @accepts(varied.site) }
 
 pub fn Journal.new(
   take plan: Plan,
@@ -51,6 +52,8 @@ pub fn Journal.ask(
   label_at: fn(Size) -> Text,
   are_legal: fn([Swap]) -> Bool,
 ) -> List<Swap> {
+  claim if @accepts(site) { result.is_empty() }
+
   call = @count_call(site)
 
   // The plan is asked even about an accepted site, so that the others get the same random numbers

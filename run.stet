@@ -15,6 +15,9 @@ pub unique type Run {
   ids: Ids = Ids.new(),
   stable_orders: Map<Collection, List<Swap>> = Map(),
 }
+  claim every collection, swaps in @stable_orders {
+    if @journal.accepts(collection.site) { swaps.is_empty() }
+  }
 
 // A collection that was declared stable. Its items are known by a hash of how they print, since
 // their type differs from site to site, and a run remembers every collection that it has listed. If
@@ -42,6 +45,13 @@ pub spec fn Run.is_conventional(self, id_count: Int) -> Bool {
     and @ids.issued == id_count
     and every _, swaps in @stable_orders { swaps.is_empty() }
 }
+
+pub spec fn Run.accepts(self, site: Str) -> Bool { @journal.accepts(site) }
+
+// Whether an accepted site has found its identifier already given out.
+pub spec fn Run.is_spoiled(self) -> Bool { @journal.is_spoiled }
+
+pub spec fn Run.id_count(self) -> Int { @ids.issued }
 
 // These two aren't methods, since the package's users can call all of those.
 pub fn start(take journal: Journal) -> Run { Run { journal } }
