@@ -47,6 +47,17 @@ fn ask_as_it_grows() {
   }
 }
 
+// Half of the identifiers are the users'. Reversing hides both accidents, so they take random runs.
+fn among_users(edit run: Run) -> (Int, Bool, Bool) {
+  ids = List.filled_by(call_count / 2, _ => (run.fresh_id("orders"), run.fresh_id("users")))
+  listed = run.listing("set", numbers())
+  (
+    ids.sum(((_, user)) => user),
+    100_000 < ids[2718].0 < 100_000_000,
+    listed[0] + listed[item_count - 1] < item_count,
+  )
+}
+
 fn main() {
   tasks.isolated(limits: tasks.Limits { memory: 32 << 20 }, ask_as_it_grows)
 
@@ -67,6 +78,11 @@ fn main() {
     ids = List.filled_by(call_count, _ => run.fresh_id("a"))
     ids[27_182] < ids[27_183]
   })
+
+  surveyed = shakeout.survey(Options { runs: 20, accepted: ["users"] }, among_users)
+  if not surveyed.is_complete or surveyed.to_accept != ["users", "orders", "set"] {
+    fail Unexpected { got: "{surveyed}" }
+  }
 
   if not shakeout.check(Options { runs: 10 }, has_legal_answers) {
     fail Unexpected { got: "an illegal answer" }
