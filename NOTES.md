@@ -38,6 +38,7 @@ None.
 - If a change turns out to come from unsorting a list whose promise is false, the search starts again and compares those pairs too. That can double `runs` and `max_narrowing_runs`.
 - A run that gives an accepted site's identifier to another site is no grounds for a finding. The accepted site gets an earlier number that's still unused.
 - Such a run is made again without the jumps that could do that. Those repeats come on top of `runs`, but count toward `max_narrowing_runs`.
-- An unrepeatable survey fails with `Unrepeatable`, as `check` does. Only a failure in its very first run is passed on, and one in a later conventional run makes it unrepeatable.
+- Accepting a site doesn't change the random numbers that a seed gives the others, so long as the test makes the same calls.
+- Only a failure in a survey's very first run is passed on. One in a later conventional run makes it unrepeatable.
 - An incomplete survey has the findings that it came to first, which needn't be the ones that the test reaches first.
 - In the list to accept, one finding's sites are in the order of its variations.

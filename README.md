@@ -74,13 +74,78 @@ With the promise, a check of 200,000 items takes about 0.4 s. `sorted_by` needs 
 |-|-|
 | `check(test)` | Returns the result, or fails with a `Finding` or `Unrepeatable`. |
 | `investigate(test)` | Does the same work, and returns `:steady`, `:depends` or `:unrepeatable`. A steady verdict lists the sites that were really varied. |
+| `survey(test)` | Returns a `Survey` of every accident that it can find, or fails with `Unrepeatable`. |
 | `replay(variations, test)` | Runs the test once. It fails with `UnusedVariation` if one no longer fits. |
 
-The first two can take `Options { runs: 100, seed: 0, max_narrowing_runs: 10_000 }` before the test. Those are the defaults. The first varied run reverses everything and the rest are random, so a steady verdict is evidence and not proof. One accident is reported at a time.
+The first three can take `Options { runs: 100, seed: 0, max_narrowing_runs: 10_000, accepted: [], max_findings: 20 }` before the test. Those are the defaults. The first varied run reverses everything and the rest are random, so a steady verdict is evidence and not proof. `check` and `investigate` report one accident at a time.
 
 Results are compared with `==`. One that holds a NaN doesn't equal itself, so two of those are compared as they print, apart from the order of a Map's or a Set's entries. Beside a NaN, a change that doesn't show in print is missed.
 
 The test is called many times, so it should start from fresh state. If its result changes by itself, and that's noticed, it's `Unrepeatable`. A finding is repeated ten times with its variations and ten times without, so a result that changes at random is mistaken for one less than one time in a million. A failure in a varied run counts as a changed result, and one in the conventional run is passed on. A panic or a false `expect` stops everything before it can be narrowed. So return what you'd assert on, and wrap a step that may panic in `tasks.isolated`, after calling `sim.allow_panics`.
+
+## Adopting an old test
+An old test may have several accidents, some in code that you can't change. Accept the ones that it has today, so that it guards against new ones, and then fix them one by one.
+
+**1. Survey it.** A test that fails shows what it traced. From a `main`, use `Console.print`.
+
+```stet
+import local/shakeout { Options, Run }
+
+fn request(edit run: Run) -> (Text, Int, Int) {
+  headers = run.listing("headers", ["Host", "Accept"]).join(",")
+  (headers, run.fresh_id("order"), run.listing("prices", [1, 2, 3]).sum())
+}
+
+test "the request has no accidents" {
+  survey = shakeout.survey(request)
+  _ = trace("{survey}")
+  expect survey.findings.size == 0
+}
+```
+
+```text
+The survey has 2 findings, and is complete.
+
+The result depends on behavior that isn't promised.
+  At headers, call 1: Host and Accept traded places.
+...
+
+The result depends on behavior that isn't promised.
+  At order, call 1: identifier 2 was given in place of 1.
+...
+
+To accept from now on: ["headers", "order"]
+```
+
+**2. Paste that list into `accepted`.** If the survey was complete, and your other options are the same, `check` now passes. It still varies every other site.
+
+```stet
+test "the request has no new accidents" {
+  options = Options { accepted: ["headers", "order"] }
+  expect shakeout.check(options, request) == ("Host,Accept", 1, 6)
+}
+```
+
+**3. Fix one, and survey again with those options.** Once the headers are sorted, the survey ends with these lines. Paste the new list, and go on until it's empty.
+
+```text
+These names are needless: ["headers"]
+To accept from now on: ["order"]
+```
+
+**Some accidents stay hidden until a fix,** even from a complete survey: a second accident at the same site, and one that needs an accepted site or another finding's site to vary too. So a fix may leave a name on the list, or add one. To see what a name hides, survey without it.
+
+| A `Survey` has | Which is |
+|-|-|
+| `result` | The conventional result. |
+| `findings` | At most `max_findings`, in the order that the conventional run first reaches one of their sites. No two share a site. |
+| `is_complete` | Whether a further search of the remaining sites was steady. If not, raise `max_findings`. |
+| `needless` | Each accepted name that the test is steady without, once the findings' sites are accepted and the earlier needless names are dropped. An incomplete survey has none. |
+| `to_accept` | Your other names, and then the findings' sites, each once. |
+
+A survey makes a whole search for each finding, one more to see if it's complete, and then one for each accepted name. Each has its own `runs` and `max_narrowing_runs`.
+
+Accepted names match exactly, and a repeated or unreached one is harmless. An accepted site gives the conventional answer to whatever it's asked, so if it takes the run's nth identifier, that's n. The exception is a varied run that has already given n to another site. Identifiers stay unique, so your test sees another number, and shouldn't panic at it. That run is discarded, and made again without the jumps that could take an accepted site's number. With many accepted identifiers, expect two to four times as many runs. If the identifiers' own values decide where many accepted ones fall, most runs keep only the jumps that go past them all, so an accident that needs a short jump is harder to find.
 
 ## What's proved
 The proofs about items are for one record type, with an integer key and the comparisons in proved.stet. Other types, keys and comparisons are only tested, and that includes keys that are NaN. The proofs cover calls that return.
@@ -96,16 +161,20 @@ These hold whatever variations are searched for or replayed.
 
 A `Run.conventional()` is proved to give the conventional answers in the table above, whatever it was asked before. For `sorted_with`, that's proved of a comparison with `<`.
 
-It's checked on every call, by running the test again, that all of a finding's variations are made and change the result with everything else conventional, and that the result changes back without them.
+The same is proved of an accepted site, whatever else its run varies, and so is that no variation is made there. For an identifier, it's proved that the run's nth is n, or else the run is marked to be discarded.
+
+It's checked on every call, by running the test again, that all of a finding's variations are made and change the result with everything else conventional, that they leave each accepted site its identifiers, and that the result changes back without them. That goes for each finding of a survey too.
 
 The rest is only tested:
 - that legal variations are made at all, since the proofs would allow refusing them, and that each legal order can come up. That's tried in full for short sorts, and for any three items of longer ones
 - that `sorted_with` does answer a list that's within its limit or has the promise, and that a refusal comes at once and says why (test/refusal.sh)
 - that the search finds a dependence, and that a finding needs each of its variations
+- that the names in `accepted` reach each run, that marked runs are discarded, and that the other sites are still searched among many accepted identifiers
+- the rest of what a survey gives: the order and limit of its findings, whether it's complete, its needless names, and that a test is steady with its list
 - that a stable collection keeps its order when its equal items print in different orders, as Sets do
 - that no site is blamed for a result that changes by itself
 - that a test which relies only on what's promised isn't reported, even if it returns a NaN or falsely promises a weak order
-- that a replay gives the answers that the reported run got, and that the line to replay compiles when it's pasted (test/paste.sh)
+- that a replay gives the answers that the reported run got, and that the line to replay and the list to accept compile when they're pasted (test/paste.sh)
 - the wording of reports
 
 The largest tests have 200,000 items and 50,000 calls. A varied run remembers every swap that it makes, so its memory grows with the total size of its answers.
