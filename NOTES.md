@@ -1,7 +1,7 @@
 # Notes
 
 ## Open questions about the spec
-None.
+- What should an accepted call get if it lists a stable collection that an earlier call of the run has varied? It can't have both the conventional order and the collection's one order (rule 4). For now the collection keeps its order, and that run is discarded, as one that gives away an accepted identifier is. So accepting any listing of a stable collection hides the accidents in all of its listings.
 
 ## Rules that must always hold
 1. A listing has exactly the items that I gave it.
@@ -16,6 +16,8 @@ None.
 10. When I replay a finding, every site that I accepted gives its conventional answers. For an identifier, that means that the run's nth is n.
 11. Each finding of a survey reproduces by itself, with everything else conventional, and no two share a site.
 12. If I accept just the list that a complete survey gave, my repeatable test is steady under otherwise equal options.
+13. When I replay a finding, every call that I accepted gives its conventional answer.
+14. No finding has a variation at a call that I accepted.
 
 ## Other rules
 - A stable collection is its site and its items in their given order. So the same items at another site, or given in another order, are another collection.
@@ -36,9 +38,10 @@ None.
 - If a comparison has a cycle, no order is sorted. The answer still has exactly its items, and only ties are varied.
 - A replay compares each pair that a variation of `sorted_with` overturns, however long the list is. So it's slow for a large finding that was cut short.
 - If a change turns out to come from unsorting a list whose promise is false, the search starts again and compares those pairs too. That can double `runs` and `max_narrowing_runs`.
-- A run that gives an accepted site's identifier to another site is no grounds for a finding. The accepted site gets an earlier number that's still unused.
-- Such a run is made again without the jumps that could do that. Those repeats come on top of `runs`, but count toward `max_narrowing_runs`.
-- Accepting a site doesn't change the random numbers that a seed gives the others, so long as the test makes the same calls.
+- A run that gives the identifier of an accepted site or call to another call is no grounds for a finding. The accepted one gets an earlier number that's still unused.
+- Nor is a run in which an accepted call lists a stable collection that's already varied.
+- Such a run is made again without the variations that could do that, and only the last try counts toward the varied sites. Those repeats come on top of `runs`, but count toward `max_narrowing_runs`.
+- Accepting a site or a call doesn't change the random numbers that a seed gives the others, so long as the test makes the same calls.
 - Only a failure in a survey's very first run is passed on. One in a later conventional run makes it unrepeatable.
 - An incomplete survey has the findings that it came to first, which needn't be the ones that the test reaches first.
 - In the list to accept, one finding's sites are in the order of its variations.
