@@ -3,20 +3,28 @@ import ./explain { explain }
 import ./plan { Plan, Question }
 import ./variation { Swap, Variation }
 
-// The sites that are never varied. All the runs of a search share them. It's none if there aren't
-// any, which saves a lookup in each call.
-pub type Accepted = Frozen<Set<Text>>?
+// One call at a site, as a report names it. It's whichever call has that number in the run at hand.
+pub data AcceptedCall { site: Text, call: Int } where call >= 1
 
-pub fn accepting(names: [Text]) -> Accepted {
-  if names.is_empty() { none } else { Frozen.of(Set.of(names)) }
+// The sites and single calls that are never varied. All the runs of a search share them. It's none
+// if there aren't any, which saves a lookup in each call.
+pub type Accepted = Frozen<SitesAndCalls>?
+
+pub type SitesAndCalls { sites: Set<Text>, calls: Map<Text, Set<Int>> }
+
+pub fn accepting(names: [Text], single_calls: [AcceptedCall]) -> Accepted {
+  if names.is_empty() and single_calls.is_empty() { return none }
+  var calls = Map<Text, Set<Int>>()
+  for each in single_calls { calls.get_or_insert(each.site, Set()).add(each.call) }
+  Frozen.of(SitesAndCalls { sites: Set.of(names), calls })
 }
 
 // Printing items is slow, so `explanations` is only filled in if `is_explaining`. Checking each
 // pair that a swap overturns is slow too, so for a sort with a promised weak order that's only done
 // if `is_careful`.
 //
-// `due_ids` has the conventional identifier for each call at an accepted site. A run `is_spoiled`
-// if one of those had already been given out.
+// `due_ids` has the conventional identifier for each accepted call that took one. A run
+// `is_spoiled` if one of those had already been given out.
 pub type Journal {
   plan: Plan,
   accepted: Accepted,
@@ -28,7 +36,7 @@ pub type Journal {
   pub readonly due_ids: List<Int> = [],
   pub readonly is_spoiled: Bool = false,
 }
-  claim every varied in @variations { not @accepts(varied.site) }
+  claim every varied in @variations { not @accepts_call(varied.site, varied.call) }
 
 pub fn Journal.new(
   take plan: Plan,
@@ -40,11 +48,25 @@ pub fn Journal.new(
 }
 
 pub inline fn Journal.accepts(self, site: Str) -> Bool {
-  @accepted is some(sites) and sites.has(site)
+  @accepted is some(accepted) and accepted.sites.has(site)
+}
+
+// Whether a call is accepted, by itself or with its whole site.
+pub inline fn Journal.accepts_call(self, site: Str, call: Int) -> Bool {
+  @accepts(site) or (@single_calls_at(site) is some(calls) and calls.has(call))
+}
+
+inline fn Journal.single_calls_at(self, site: Str) -> read Set<Int>? {
+  (try @accepted).calls.get(site)
+}
+
+// Whether a site's latest call was accepted by itself.
+inline fn Journal.singles_out_latest(self, site: Str) -> Bool {
+  @single_calls_at(site) is some(calls) and calls.has(@call_count(site))
 }
 
 // Counts a call, and returns the swaps to make in its answer. These are all that the plan proposes,
-// or none if the site is accepted or those would make the answer illegal.
+// or none if the call is accepted or those would make the answer illegal.
 pub fn Journal.ask(
   edit self,
   site: Str,
@@ -52,14 +74,14 @@ pub fn Journal.ask(
   label_at: fn(Size) -> Text,
   are_legal: fn([Swap]) -> Bool,
 ) -> List<Swap> {
-  claim if @accepts(site) { result.is_empty() }
+  claim if @accepts_call(site, @call_count(site)) { result.is_empty() }
 
   call = @count_call(site)
 
-  // The plan is asked even about an accepted site, so that the others get the same random numbers
+  // The plan is asked even about an accepted call, so that the others get the same random numbers
   // as they would if it weren't.
   swaps = @plan.propose(site, call, question)
-  if swaps.is_empty() or @accepts(site) or not are_legal(swaps) { return [] }
+  if swaps.is_empty() or @accepts_call(site, call) or not are_legal(swaps) { return [] }
 
   varied = Variation { site, call, swaps }
   if @is_explaining { @explanations.push(explain(varied, question, label_at)) }
@@ -68,7 +90,7 @@ pub fn Journal.ask(
 }
 
 pub fn Journal.record_id(edit self, site: Str, id: Int, conventional: Int) {
-  if not @accepts(site) { return }
+  if not @accepts(site) and not @singles_out_latest(site) { return }
   @due_ids.push(conventional)
   if id != conventional { @is_spoiled = true }
 }
@@ -80,6 +102,8 @@ pub fn Journal.count_call(edit self, site: Str) -> Size {
   count += 1
   count
 }
+
+pub fn Journal.call_count(self, site: Str) -> Size { @call_counts.get(site) else 0 }
 
 // The sites that have been called, in the order of their first calls.
 pub fn Journal.sites(self) -> List<Text> { @call_counts.keys() }

@@ -1,11 +1,11 @@
-// A run is spoiled if it gives an accepted site's identifier to another site. Among many accepted
+// A run is spoiled if it gives an accepted call's identifier to another call. Among many accepted
 // identifiers nearly every random run does, so skipping those would leave nothing searched.
 import ./journal { Accepted }
 import ./plan { Plan }
 import ./trial { Trial }
 
 // Tries a plan, and while its run is spoiled, tries it again without the jumps that could spoil it.
-// Which numbers the accepted sites are due depends on the run, so each retry is a guess. The first
+// Which numbers the accepted calls are due depends on the run, so each retry is a guess. The first
 // is `usual_ids`, which they got in the conventional run.
 pub fn until_unspoiled<E>(
   take plan: Plan,

@@ -48,7 +48,7 @@ pub spec fn Run.is_conventional(self, id_count: Int) -> Bool {
 
 pub spec fn Run.accepts(self, site: Str) -> Bool { @journal.accepts(site) }
 
-// Whether an accepted site has found its identifier already given out.
+// Whether an accepted call has found its identifier already given out.
 pub spec fn Run.is_spoiled(self) -> Bool { @journal.is_spoiled }
 
 pub spec fn Run.id_count(self) -> Int { @ids.issued }

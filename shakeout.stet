@@ -5,7 +5,7 @@ pub module
 
 part survey
 
-import ./journal { Accepted, Journal, accepting }
+import ./journal as journals { Accepted, Journal, accepting }
 import ./narrow { OutOfRuns, narrow, sites_of }
 import ./plan { follow }
 import ./retry { until_unspoiled }
@@ -14,19 +14,21 @@ import ./search { search }
 import ./trial { run_trial }
 import ./variation
 
+pub type AcceptedCall = journals.AcceptedCall
 pub type Run = runs.Run
 pub type Swap = variation.Swap
 pub type Variation = variation.Variation
 
 // `runs` is how many times to vary the test before deciding that it's steady, and
 // `max_narrowing_runs` is how many more it may take to narrow a change. The same seed makes the
-// same runs. The sites that are named in `accepted` are never varied. A survey stops at
-// `max_findings`.
+// same runs. The sites that are named in `accepted` are never varied, and nor are the
+// `accepted_calls`. A survey stops at `max_findings`.
 pub data Options {
   runs: Int = 100,
   seed: Int = 0,
   max_narrowing_runs: Size = 10_000,
   accepted: List<Text> = [],
+  accepted_calls: List<AcceptedCall> = [],
   max_findings: Int = 20,
 } where runs >= 1, max_findings >= 1
 
@@ -110,7 +112,7 @@ fn find_accident<R: Equal + Shown + Owned, E: Shown>(
   conventional: R,
   test_case: fn(edit Run) -> R fails E,
 ) -> Outcome {
-  accepted = accepting(options.accepted)
+  accepted = accepting(options.accepted, options.accepted_calls)
   repeat = run_trial(Journal(follow([]), accepted), conventional, test_case)
   if repeat.change is not none { return :unrepeatable }
   usual_ids = repeat.journal.due_ids
@@ -164,7 +166,7 @@ fn unsorts<R: Equal + Shown + Owned, E: Shown>(
 }
 
 // Returns a finding only if these variations all fit and change the result, with everything else
-// conventional, and leave the accepted sites their identifiers.
+// conventional, and leave the accepted calls their identifiers.
 fn confirm<R: Equal + Shown + Owned, E: Shown>(
   variations: [Variation],
   was_cut_short: Bool,

@@ -1,4 +1,4 @@
-import shakeout { Finding, Run, Steady, Swap, Variation, Verdict }
+import shakeout { AcceptedCall, Finding, Run, Steady, Swap, Variation, Verdict }
 
 // A variation in which two positions trade places.
 pub fn trade(site: Str, first: Size, second: Size, call: Size = 1) -> Variation {
@@ -17,6 +17,15 @@ pub fn steady_in<R>(take verdict: Verdict<R>) -> Steady<R> {
 
 // The site of each of a finding's variations.
 pub fn sites_in(finding: Finding) -> List<Text> { finding.variations.map(varied => varied.site) }
+
+// The site and number of each call that a finding varies.
+pub fn calls_in(finding: Finding) -> List<(Text, Int)> {
+  finding.variations.map(varied => (varied.site, Int(varied.call)))
+}
+
+pub fn calls_at(site: Str, numbers: [Int]) -> List<AcceptedCall> {
+  numbers.map(call => AcceptedCall { site, call })
+}
 
 // This depends on "headers", "order" and "server", but not on "sum".
 pub fn three_accidents(edit run: Run) -> (Text, Int, Text, Int) {
