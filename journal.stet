@@ -23,8 +23,10 @@ pub fn accepting(names: [Text], single_calls: [AcceptedCall]) -> Accepted {
 // pair that a swap overturns is slow too, so for a sort with a promised weak order that's only done
 // if `is_careful`.
 //
-// `due_ids` has the conventional identifier for each accepted call that took one. A run
-// `is_spoiled` if one of those had already been given out.
+// `due_ids` has the conventional identifier for each accepted call that took one, and the run
+// `lost_an_id` if one of those had already been given out. `due_orders` has the first listing of
+// each stable collection that a call which is accepted by itself listed again, and the run
+// `lost_an_order` if one of those had been varied.
 pub type Journal {
   plan: Plan,
   accepted: Accepted,
@@ -34,7 +36,9 @@ pub type Journal {
   pub readonly variations: List<Variation> = [],
   pub readonly explanations: List<Text> = [],
   pub readonly due_ids: List<Int> = [],
-  pub readonly is_spoiled: Bool = false,
+  pub readonly lost_an_id: Bool = false,
+  pub readonly due_orders: Set<(Text, Size)> = Set(),
+  pub readonly lost_an_order: Bool = false,
 }
   claim every varied in @variations { not @accepts_call(varied.site, varied.call) }
 
@@ -92,12 +96,23 @@ pub fn Journal.ask(
 pub fn Journal.record_id(edit self, site: Str, id: Int, conventional: Int) {
   if not @accepts(site) and not @singles_out_latest(site) { return }
   @due_ids.push(conventional)
-  if id != conventional { @is_spoiled = true }
+  if id != conventional { @lost_an_id = true }
 }
+
+// Counts a call that lists a stable collection again, and so has to give the first one's answer.
+pub fn Journal.record_repeat(edit self, site: Str, first_call: Size, is_varied: Bool) {
+  _ = @count_call(site)
+  if not @singles_out_latest(site) { return }
+  @due_orders.add((site, first_call))
+  if is_varied { @lost_an_order = true }
+}
+
+// Whether an earlier variation kept an accepted call from getting its conventional answer.
+pub fn Journal.is_spoiled(self) -> Bool { @lost_an_id or @lost_an_order }
 
 pub spec fn Journal.is_conventional(self) -> Bool { @plan.is_conventional() }
 
-pub fn Journal.count_call(edit self, site: Str) -> Size {
+fn Journal.count_call(edit self, site: Str) -> Size {
   edit count = @call_counts.get_or_insert(site, 0)
   count += 1
   count

@@ -20,7 +20,8 @@ pub type Plan =
   | reversing
   | shuffling(random.Rng)
   | only_at(Set<Text>, Plan)
-  | sparing(Set<Int>, Plan)  // No identifier jumps ahead to one of these.
+  | sparing(Set<Int>, Plan)             // No identifier jumps ahead to one of these.
+  | except_at(Set<(Text, Size)>, Plan)  // These calls are left conventional.
 
 // Proposes these variations, and leaves every other answer conventional.
 pub fn follow(variations: [Variation]) -> Plan {
@@ -39,6 +40,10 @@ pub fn Plan.propose(edit self, site: Str, call: Size, question: Question) -> Lis
       swaps = plan.propose(site, call, question)
       :identifier(issued) = question else return swaps
       swaps.filter(swap => not ids.has(issued + 1 + swap.second))
+    }
+    :except_at(calls, plan) => {
+      swaps = plan.propose(site, call, question)
+      if calls.has((site, call)) { [] } else { swaps }
     }
   }
 }

@@ -1,32 +1,73 @@
-// A run is spoiled if it gives an accepted call's identifier to another call. Among many accepted
-// identifiers nearly every random run does, so skipping those would leave nothing searched.
-import ./journal { Accepted }
+// A run is spoiled if it gives an accepted call's identifier to another call, or varies a stable
+// collection that an accepted call then lists. Among many such calls nearly every random run does,
+// so skipping those would leave nothing searched.
+import ./journal { Accepted, Journal }
 import ./plan { Plan }
 import ./trial { Trial }
 
-// Tries a plan, and while its run is spoiled, tries it again without the jumps that could spoil it.
-// Which numbers the accepted calls are due depends on the run, so each retry is a guess. The first
-// is `usual_ids`, which they got in the conventional run.
+// Tries a plan, and while its run is spoiled, tries it again without the variations that could
+// spoil it. What the accepted calls are due depends on the run, so each retry is a guess. `usual`
+// is the journal of the conventional run.
 pub fn until_unspoiled<E>(
   take plan: Plan,
   accepted: Accepted,
-  usual_ids: [Int],
+  usual: Journal,
   attempt: fn(take Plan) -> Trial fails E,
 ) -> Trial fails E {
   if accepted is none { return attempt(plan) }  // This saves copying the plan.
 
+  until_orders_are_kept(plan, usual.due_orders, tried => {
+    until_ids_are_kept(tried, usual.due_ids, attempt)
+  })
+}
+
+// Leaves conventional the stable listings that accepted calls repeat. Restoring one can renumber
+// the calls after it, so only a run's first spoiler is sure. The others are a guess, which saves
+// making a run for each, and so are the usual ones, since a test may stop at its first wrong order.
+fn until_orders_are_kept<E>(
+  plan: Plan,
+  usual_orders: Set<(Text, Size)>,
+  attempt: fn(Plan) -> Trial fails E,
+) -> Trial fails E {
+  var trial = attempt(plan)
+  if not trial.journal.lost_an_order { return trial }
+
+  // Each pass adds a spoiler, which comes before an accepted call, or else shrinks the guess.
+  var spoilers = Set<(Text, Size)>(), guess = copy usual_orders
+  loop {
+    due = trial.journal.due_orders
+    if trial.journal.variations.first_where(each => due.has((each.site, each.call)))
+        is some(first) {
+      spoilers.add((first.site, first.call))
+      guess.add_all(due)
+    } else {
+      // A wrong guess may have kept some other call from being varied.
+      if due.union(spoilers).has_all(guess) { return trial }
+      guess = guess.intersection(due)
+    }
+
+    trial = attempt(:except_at(spoilers.union(guess), plan))
+  }
+}
+
+// Drops the jumps that could take an accepted call's identifier. The first guess is `usual_ids`.
+fn until_ids_are_kept<E>(
+  plan: Plan,
+  usual_ids: [Int],
+  attempt: fn(take Plan) -> Trial fails E,
+) -> Trial fails E {
   // Nothing is spared at first, so that a wrong guess can't rule out a good run.
   var trial = attempt(plan)
-  if trial.journal.is_spoiled { trial = attempt(:sparing(Set.of(usual_ids), plan)) }
+  if trial.journal.lost_an_id { trial = attempt(:sparing(Set.of(usual_ids), plan)) }
 
   // Another variation may have changed how many identifiers come before the accepted ones.
-  if trial.journal.is_spoiled {
+  if trial.journal.lost_an_id {
     trial = attempt(:sparing(Set.of(trial.journal.due_ids), plan))
   }
 
   // If the identifiers themselves change that, only a jump past them all is safe. This at least
   // doubles what's spared each time.
-  while trial.journal.is_spoiled {
+  while trial.journal.lost_an_id {
     last = trial.journal.due_ids.last() else panic("a spoiled run was due an identifier")
     trial = attempt(:sparing(Set.of(List.filled_by(2 * last, at => at + 1)), plan))
   }

@@ -13,11 +13,14 @@ import ./variation { Swap, with_swaps }
 pub unique type Run {
   journal: Journal,
   ids: Ids = Ids.new(),
-  stable_orders: Map<Collection, List<Swap>> = Map(),
+  stable_orders: Map<Collection, StableOrder> = Map(),
 }
-  claim every collection, swaps in @stable_orders {
-    if @journal.accepts(collection.site) { swaps.is_empty() }
+  claim every collection, order in @stable_orders {
+    if @journal.accepts(collection.site) { order.swaps.is_empty() }
   }
+
+// The call that first listed a stable collection, and the swaps that it made.
+type StableOrder { call: Size, swaps: List<Swap> }
 
 // A collection that was declared stable. Its items are known by a hash of how they print, since
 // their type differs from site to site, and a run remembers every collection that it has listed. If
@@ -43,13 +46,13 @@ pub spec fn Run.is_conventional(self, id_count: Int) -> Bool {
   @journal.is_conventional()
     and @ids.is_conventional()
     and @ids.issued == id_count
-    and every _, swaps in @stable_orders { swaps.is_empty() }
+    and every _, order in @stable_orders { order.swaps.is_empty() }
 }
 
 pub spec fn Run.accepts(self, site: Str) -> Bool { @journal.accepts(site) }
 
-// Whether an accepted call has found its identifier already given out.
-pub spec fn Run.is_spoiled(self) -> Bool { @journal.is_spoiled }
+// Whether an accepted call has found its identifier given out, or its stable collection varied.
+pub spec fn Run.is_spoiled(self) -> Bool { @journal.is_spoiled() }
 
 pub spec fn Run.id_count(self) -> Int { @ids.issued }
 
@@ -74,23 +77,25 @@ pub fn Run.stable_listing<T: Shown>(edit self, site: Str, take items: List<T>) -
   claim is_permutation(result, old items)
 
   collection = Collection(site, items)
-  if @stable_orders.has(collection) {
-    _ = @journal.count_call(site)
+  if @stable_orders.get(collection) is some(order) {
+    @journal.record_repeat(site, order.call, is_varied: not order.swaps.is_empty())
   } else {
-    @stable_orders[collection] = @journal.ask(
+    swaps = @journal.ask(
       site,
       :order([items.size]),
       at => "{items[at]}",
-      swaps => { swaps.all(swap => swap.second < items.size) },
+      proposed => { proposed.all(swap => swap.second < items.size) },
     )
+
+    @stable_orders[collection] = StableOrder { call: @journal.call_count(site), swaps }
   }
 
-  with_swaps(items, @stable_orders[collection])
+  with_swaps(items, @stable_orders[collection].swaps)
 }
 
 // Whether each stable collection that an earlier state of the run had listed still has that order.
 pub spec fn Run.keeps_orders_of(self, earlier: Run) -> Bool {
-  every collection, swaps in earlier.stable_orders { @stable_orders.get(collection) == swaps }
+  every collection, order in earlier.stable_orders { @stable_orders.get(collection) == order }
 }
 
 // Sorts items in ascending order of a key, as an unstable sort might. By convention, items with

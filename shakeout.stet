@@ -115,14 +115,14 @@ fn find_accident<R: Equal + Shown + Owned, E: Shown>(
   accepted = accepting(options.accepted, options.accepted_calls)
   repeat = run_trial(Journal(follow([]), accepted), conventional, test_case)
   if repeat.change is not none { return :unrepeatable }
-  usual_ids = repeat.journal.due_ids
+  usual = repeat.journal
 
   // For speed, a sort's promise of a weak order is trusted at first. If a change turns out to come
   // from leaving a list unsorted, the search starts again with care.
   for is_careful in [false, true] {
     var varied_sites = Set<Text>()
     var found = search(options.runs, options.seed, plan => {
-      trial = until_unspoiled(plan, accepted, usual_ids, tried => {
+      trial = until_unspoiled(plan, accepted, usual, tried => {
         run_trial(Journal(tried, accepted, is_careful: is_careful), conventional, test_case)
       })
 
@@ -132,7 +132,7 @@ fn find_accident<R: Equal + Shown + Owned, E: Shown>(
 
     var runs_left = options.max_narrowing_runs, was_cut_short = false
     narrow(edit found, options.runs, options.seed, plan => {
-      trial = until_unspoiled(plan, accepted, usual_ids, tried => {
+      trial = until_unspoiled(plan, accepted, usual, tried => {
         if runs_left == 0 { fail OutOfRuns {} }
         runs_left -= 1
         run_trial(Journal(tried, accepted, is_careful: is_careful), conventional, test_case)
@@ -166,7 +166,7 @@ fn unsorts<R: Equal + Shown + Owned, E: Shown>(
 }
 
 // Returns a finding only if these variations all fit and change the result, with everything else
-// conventional, and leave the accepted calls their identifiers.
+// conventional, and leave the accepted calls their conventional answers.
 fn confirm<R: Equal + Shown + Owned, E: Shown>(
   variations: [Variation],
   was_cut_short: Bool,
@@ -178,7 +178,7 @@ fn confirm<R: Equal + Shown + Owned, E: Shown>(
   trial = run_trial(journal, conventional, test_case)
   varied = try trial.change
   if variations.is_empty() or trial.journal.variations != variations { return none }
-  if trial.journal.is_spoiled { return none }
+  if trial.journal.is_spoiled() { return none }
   causes = trial.journal.explanations
   Finding { causes, conventional: "returned {conventional}", varied, variations, was_cut_short }
 }
