@@ -42,7 +42,7 @@ fn until_orders_are_kept<E>(
       guess.add_all(due)
     } else {
       // A wrong guess may have kept some other call from being varied.
-      if due.union(spoilers).has_all(guess) { return trial }
+      if guess.all(call => due.has(call) or spoilers.has(call)) { return trial }
       guess = guess.intersection(due)
     }
 
