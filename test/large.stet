@@ -1,5 +1,5 @@
 // Runs the package on large tests, where anything quadratic in it would take far too long.
-import shakeout { Options, Run, Swap, Variation }
+import shakeout { AcceptedCall, Options, Run, Swap, Variation }
 import tasks
 
 const item_count = 200_000
@@ -58,6 +58,32 @@ fn among_users(edit run: Run) -> (Int, Bool, Bool) {
   )
 }
 
+// Each row is a stable listing, an identifier, the listing again and another identifier. Only a
+// random run shows the accident.
+fn among_rows(edit run: Run) -> Bool {
+  var is_odd = false
+  for row in 0..call_count / 4 {
+    _ = run.stable_listing("a", [row, -1, -2])
+    id = run.fresh_id("a")
+    if row == 2718 { is_odd = 100_000 < id < 100_000_000 }
+    if run.stable_listing("a", [row, -1, -2])[0] != row { fail Unexpected { got: "an order" } }
+    if run.fresh_id("a") != 2 * row + 2 { fail Unexpected { got: "an identifier" } }
+  }
+
+  is_odd
+}
+
+// Accepts the last two calls of each row.
+fn expect_one_call_among_rows() {
+  numbers = List.filled_by(call_count, n => n + 1).filter(call => call % 4 is 3 | 0)
+  accepted_calls = numbers.map(call => AcceptedCall { site: "a", call })
+  verdict = shakeout.investigate(Options { accepted_calls }, among_rows)
+  :depends(finding) = verdict else fail Unexpected { got: "no finding" }
+  if finding.was_cut_short or finding.variations.map(varied => varied.call) != [4 * 2718 + 2] {
+    fail Unexpected { got: "{finding}" }
+  }
+}
+
 fn main() {
   tasks.isolated(limits: tasks.Limits { memory: 32 << 20 }, ask_as_it_grows)
 
@@ -83,6 +109,8 @@ fn main() {
   if not surveyed.is_complete or surveyed.to_accept != ["users", "orders", "set"] {
     fail Unexpected { got: "{surveyed}" }
   }
+
+  expect_one_call_among_rows()
 
   if not shakeout.check(Options { runs: 10 }, has_legal_answers) {
     fail Unexpected { got: "an illegal answer" }

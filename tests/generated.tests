@@ -1,6 +1,8 @@
 // Tries the package's rules on generated tests, each of which is a list of calls.
-import shakeout { Options, Run, Swap, UnusedVariation, Variation, check, investigate, replay }
-import ./helpers { finding_in, sites_in, steady_in }
+import shakeout {
+  AcceptedCall, Options, Run, Swap, UnusedVariation, Variation, check, investigate, replay, survey,
+}
+import ./helpers { calls_in, finding_in, sites_in, steady_in }
 
 type Site = a | b  // With only two, calls often share a site.
 
@@ -72,10 +74,16 @@ fn are_legal(answers: [(Call, List<Int>)]) -> Bool {
   every at, (call, given) in answers { is_legal(call, given, answers[..at]) }
 }
 
-// Expects each answer at these sites to be the one that plain code gives.
-fn expect_conventional(answers: [(Call, List<Int>)], sites: [Site]) {
+// Names the call that got one of the answers, as a report would.
+fn name_of(answers: [(Call, List<Int>)], at: Int) -> AcceptedCall {
+  site = answers[at].0.site
+  AcceptedCall { site: site.name, call: 1 + answers[..at].count(((call, _)) => call.site == site) }
+}
+
+// Expects each answer at these sites, and to these calls, to be the one that plain code gives.
+fn expect_conventional(answers: [(Call, List<Int>)], sites: [Site], calls: [AcceptedCall] = []) {
   var id_count = 0
-  for (call, given) in answers {
+  for at, (call, given) in answers {
     items = numbers_of(call)
     if call.kind == :fresh_id { id_count += 1 }
     expected: List<Int> = match call.kind {
@@ -87,7 +95,7 @@ fn expect_conventional(answers: [(Call, List<Int>)], sites: [Site]) {
       :fresh_id => [id_count]
     }
 
-    if sites.has(call.site) { expect given == expected }
+    if sites.has(call.site) or calls.has(name_of(answers, at)) { expect given == expected }
   }
 }
 
@@ -190,6 +198,86 @@ test "an accepted site is conventional in a finding's replay" (drawn: Calls, see
   replayed = replay(finding.variations, run => tangle(edit run, calls))
   expect (replayed.digest % 7 == 1) != replay([], run => tangled(edit run, calls, 7))
   expect_conventional(replayed.answers, [:a])
+}
+
+type CallNumber = Int where 1 <= it <= 12
+type Picks = List<(Site, CallNumber)> where it.size <= 8
+
+fn picked(picks: Picks) -> List<AcceptedCall> {
+  picks.map(((site, call)) => AcceptedCall { site: site.name, call })
+}
+
+// The calls as they were drawn, or with more of the kinds that an earlier variation can spoil.
+fn each_mix(drawn: Calls) -> List<Call> {
+  kinds: List<Kind> = each([], [:fresh_id], [:stable_listing], [:stable_listing, :fresh_id])
+  List.filled_by(drawn.size, at => Call {
+    ..drawn[at],
+    kind: kinds.get(at % 3) else drawn[at].kind,
+  })
+}
+
+test "an accepted call is conventional in a finding's replay, and isn't named in it" (
+  drawn: Calls,
+  picks: Picks,
+  seed: Int,
+) {
+  calls = each_mix(drawn)
+  accepted_calls = picked(picks)
+  options = Options { runs: 20, seed, max_narrowing_runs: each(0, 10_000), accepted_calls }
+  surveyed = survey(options, run => {
+    tangled_run = tangle(edit run, calls)
+    expect are_legal(tangled_run.answers)
+    tangled_run.digest % 7 == 1
+  })
+
+  for finding in surveyed.findings {
+    expect not calls_in(finding)
+      .any(((site, call)) => accepted_calls.has(AcceptedCall { site, call }))
+    replayed = replay(finding.variations, run => tangle(edit run, calls))
+    expect (replayed.digest % 7 == 1) != surveyed.result
+    expect_conventional(replayed.answers, [], accepted_calls)
+  }
+}
+
+test "accepted calls hide only their own answers, and their stable collections' orders" (
+  drawn: Calls,
+  picks: Picks,
+  chosen: CallNumber,
+  seed: Int,
+) {
+  calls = each_mix(drawn)
+  if calls.is_empty() { return }
+  answers = replay([], run => answer_all(edit run, calls))
+  at = chosen % answers.size
+  call = answers[at].0
+  is_hidden = any other in 0..answers.size {
+    picked(picks).has(name_of(answers, other))
+      and (other == at or (call.kind == :stable_listing and answers[other].0 == call))
+  }
+
+  options = Options { runs: 5, seed }
+  before = investigate(options, run => answer_all(edit run, calls)[at].1)
+  after = investigate(Options { ..options, accepted_calls: picked(picks) }, run => {
+    answer_all(edit run, calls)[at].1
+  })
+
+  expect after is not :unrepeatable
+  expect (after is :depends(_)) == (before is :depends(_) and not is_hidden)
+}
+
+test "an unreached call, or one at an accepted site, changes no survey" (
+  drawn: Calls,
+  picks: Picks,
+  seed: Int,
+) {
+  calls = each_mix(drawn)
+  options = Options { runs: 10, seed, accepted: ["a"] }
+  accepted_calls = picked(picks).map(each => {
+    if each.site == "a" { each } else { AcceptedCall { ..each, call: each.call + 40 } }
+  })
+
+  expect survey(Options { ..options, accepted_calls }, run => tangled(edit run, calls, 7)).findings
+    == survey(options, run => tangled(edit run, calls, 7)).findings
 }
 
 // Only a random run picks the middle candidate. That run is reported whole, with no narrowing.
