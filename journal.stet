@@ -57,16 +57,15 @@ pub inline fn Journal.accepts(self, site: Str) -> Bool {
 
 // Whether a call is accepted, by itself or with its whole site.
 pub inline fn Journal.accepts_call(self, site: Str, call: Int) -> Bool {
-  @accepts(site) or (@single_calls_at(site) is some(calls) and calls.has(call))
-}
-
-inline fn Journal.single_calls_at(self, site: Str) -> read Set<Int>? {
-  (try @accepted).calls.get(site)
+  @accepts(site)
+    or (@accepted is some(accepted) and accepted.calls.get(site) is some(calls) and calls.has(call))
 }
 
 // Whether a site's latest call was accepted by itself.
 inline fn Journal.singles_out_latest(self, site: Str) -> Bool {
-  @single_calls_at(site) is some(calls) and calls.has(@call_count(site))
+  @accepted is some(accepted)
+    and accepted.calls.get(site) is some(calls)
+    and calls.has(@call_count(site))
 }
 
 // Counts a call, and returns the swaps to make in its answer. These are all that the plan proposes,
@@ -78,7 +77,7 @@ pub fn Journal.ask(
   label_at: fn(Size) -> Text,
   are_legal: fn([Swap]) -> Bool,
 ) -> List<Swap> {
-  claim if @accepts_call(site, @call_count(site)) { result.is_empty() }
+  claim if (old self).accepts_call(site, (old self).call_count(site) + 1) { result.is_empty() }
 
   call = @count_call(site)
 

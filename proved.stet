@@ -328,3 +328,108 @@ pub fn accepted_id(edit run: Run, earlier: [Call], site: Str, later: [Call]) -> 
 
   id
 }
+
+// Each site numbers its calls from 1, whatever they ask for.
+pub fn numbered_calls(edit run: Run, calls: [Call], site: Str) {
+  claim run.call_count(site) == (old run).call_count(site) + calls.count(call => call.site == site)
+
+  for at, call in calls {
+    invariant run.call_count(site)
+      == (old run).call_count(site) + calls[..at].count(each => each.site == site)
+
+    make_call(edit run, call)
+  }
+}
+
+// Whether a site's next call is accepted, by itself or with the whole site.
+spec fn is_next_accepted(run: Run, site: Str) -> Bool {
+  run.accepts_call(site, run.call_count(site) + 1)
+}
+
+// An accepted call's listing is in the given order, whatever else the run varies.
+pub fn accepted_call_listing(edit run: Run, site: Str, players: [Player]) -> List<Player> {
+  claim if is_next_accepted(old run, site) { result == players }
+
+  run.listing(site, players)
+}
+
+// So is its stable listing, or else the run ends up spoiled.
+pub fn accepted_call_stable_listing(
+  edit run: Run,
+  site: Str,
+  players: [Player],
+  later: [Call],
+) -> List<Player> {
+  claim if is_next_accepted(old run, site) { result == players or run.is_spoiled() }
+
+  listed = run.stable_listing(site, players)
+  for call in later {
+    invariant if is_next_accepted(old run, site) { listed == players or run.is_spoiled() }
+
+    make_call(edit run, call)
+  }
+
+  listed
+}
+
+// An accepted call's sort is stable.
+pub fn accepted_call_sort(
+  edit run: Run,
+  site: Str,
+  players: [Player],
+  has_key: Bool,
+  terms: Terms,
+) -> List<Player> {
+  claim if is_next_accepted(old run, site) {
+    keeps_ties(result, players, (a, b) => a.score < b.score)
+  }
+
+  if has_key { return run.sorted_by(site, players, player => player.score) }
+  run.sorted_with(
+    site,
+    players,
+    (a, b) => a.score < b.score,
+    terms.max_checked_size,
+    terms.promises_weak_order,
+  )
+}
+
+// An accepted call's choice is the first candidate, or the first of the best.
+pub fn accepted_call_choices(
+  edit run: Run,
+  site: Str,
+  players: [Player],
+) -> (Player?, Player?, Player?) {
+  spec count = (old run).call_count(site)
+
+  claim if (old run).accepts_call(site, count + 1) { result.0 == players.first() }
+  claim if (old run).accepts_call(site, count + 2) {
+    result.1 == players.min_by(player => player.score)
+  }
+
+  claim if (old run).accepts_call(site, count + 3) {
+    result.2 == players.max_by(player => player.score)
+  }
+
+  (
+    run.choose(site, players),
+    run.min_by(site, players, player => player.score),
+    run.max_by(site, players, player => player.score),
+  )
+}
+
+// If an accepted call takes the run's nth identifier, that's n, or else the run ends up spoiled.
+pub fn accepted_call_id(edit run: Run, site: Str, later: [Call]) -> Int {
+  spec due = (old run).id_count() + 1
+
+  claim if is_next_accepted(old run, site) { result == due or run.is_spoiled() }
+
+  id = run.fresh_id(site)
+  for call in later {
+    invariant if is_next_accepted(old run, site) { id == due or run.is_spoiled() }
+
+    make_call(edit run, call)
+  }
+
+  id
+}

@@ -51,6 +51,12 @@ pub spec fn Run.is_conventional(self, id_count: Int) -> Bool {
 
 pub spec fn Run.accepts(self, site: Str) -> Bool { @journal.accepts(site) }
 
+pub spec fn Run.accepts_call(self, site: Str, call: Int) -> Bool {
+  @journal.accepts_call(site, call)
+}
+
+pub spec fn Run.call_count(self, site: Str) -> Int { @journal.call_count(site) }
+
 // Whether an accepted call has found its identifier given out, or its stable collection varied.
 pub spec fn Run.is_spoiled(self) -> Bool { @journal.is_spoiled() }
 
