@@ -77,7 +77,7 @@ With the promise, a check of 200,000 items takes about 0.4 s. `sorted_by` needs 
 | `survey(test)` | Returns a `Survey` of every accident that it can find, or fails with `Unrepeatable`. |
 | `replay(variations, test)` | Runs the test once. It fails with `UnusedVariation` if one no longer fits. |
 
-The first three can take `Options { runs: 100, seed: 0, max_narrowing_runs: 10_000, accepted: [], max_findings: 20 }` before the test. Those are the defaults. The first varied run reverses everything and the rest are random, so a steady verdict is evidence and not proof. `check` and `investigate` report one accident at a time.
+The first three can take `Options { runs: 100, seed: 0, max_narrowing_runs: 10_000, accepted: [], accepted_calls: [], max_findings: 20 }` before the test. Those are the defaults. The first varied run reverses everything and the rest are random, so a steady verdict is evidence and not proof. `check` and `investigate` report one accident at a time.
 
 Results are compared with `==`. One that holds a NaN doesn't equal itself, so two of those are compared as they print, apart from the order of a Map's or a Set's entries. Beside a NaN, a change that doesn't show in print is missed.
 
@@ -147,6 +147,30 @@ A survey makes a whole search for each finding, one more to see if it's complete
 
 Accepted names match exactly, and a repeated or unreached one is harmless. An accepted site gives the conventional answer to whatever it's asked, so if it takes the run's nth identifier, that's n. The exception is a varied run that has already given n to another site. Identifiers stay unique, so your test sees another number, and shouldn't panic at it. That run is discarded, and made again without the jumps that could take an accepted site's number. With many accepted identifiers, expect two to four times as many runs. If the identifiers' own values decide where many accepted ones fall, most runs keep only the jumps that go past them all, so an accident that needs a short jump is harder to find.
 
+## Accepting one call
+If one helper lists all of your maps, accepting its site hides the accidents in every one. To accept just one call, copy its site and number from the report, as in "At map, call 1".
+
+```stet
+import local/shakeout { AcceptedCall, Options, Run }
+
+fn summary(edit run: Run) -> (Text, Int) {
+  (run.listing("map", ["Host", "Accept"]).join(","), run.listing("map", [1, 2, 3]).sum())
+}
+
+test "only the first map has an accident" {
+  options = Options { accepted_calls: [AcceptedCall { site: "map", call: 1 }] }
+  expect shakeout.check(options, summary) == ("Host,Accept", 6)
+}
+```
+
+That call gets the conventional answer, and no finding names it. The site's other calls are still searched, and it's listed as varied if one of them was. Names match exactly. A repeated or unreached call is harmless, and so is one at a site that's accepted whole. A number below 1 is refused, by a panic.
+
+**The numbers shift when an earlier call is added at that site,** or removed. You'd then be accepting another call, whose accidents are hidden, and the known one is reported under its new number. A number means whichever call has it in the run at hand, so that also happens in a varied run that makes more or fewer calls. If a call has no fixed number, give it a site of its own, and accept that.
+
+- **If it takes an identifier,** the rules above for an accepted site's identifiers apply to it.
+- **If it lists a stable collection,** it hides the accidents in all listings of that collection, since they share one order. A varied run may already have reordered the collection at an earlier call. The order is kept, so your test sees it at the accepted call too, and shouldn't panic at it. That run is discarded, and made again with the collection conventional. Expect about twice as many runs, or more if varying changes which calls are made.
+- **A survey** keeps your accepted calls in all of its searches. It still sets each finding's whole sites aside, and `needless` and `to_accept` have only sites. So keep your `accepted_calls` when you paste its list.
+
 ## What's proved
 The proofs about items are for one record type, with an integer key and the comparisons in proved.stet. Other types, keys and comparisons are only tested, and that includes keys that are NaN. The proofs cover calls that return.
 
@@ -163,13 +187,15 @@ A `Run.conventional()` is proved to give the conventional answers in the table a
 
 The same is proved of an accepted site, whatever else its run varies, and so is that no variation is made there. For an identifier, it's proved that the run's nth is n, or else the run is marked to be discarded.
 
-It's checked on every call, by running the test again, that all of a finding's variations are made and change the result with everything else conventional, that they leave each accepted site its identifiers, and that the result changes back without them. That goes for each finding of a survey too.
+It's proved of an accepted call too, except that a stable listing is in the given order or else the run is marked to be discarded. It's also proved that each call, of any kind, adds one to the count of its own site and no other.
+
+It's checked on every call, by running the test again, that all of a finding's variations are made and change the result with everything else conventional, that they leave each accepted site and call its identifiers and stable orders, and that the result changes back without them. That goes for each finding of a survey too.
 
 The rest is only tested:
 - that legal variations are made at all, since the proofs would allow refusing them, and that each legal order can come up. That's tried in full for short sorts, and for any three items of longer ones
 - that `sorted_with` does answer a list that's within its limit or has the promise, and that a refusal comes at once and says why (test/refusal.sh)
 - that the search finds a dependence, and that a finding needs each of its variations
-- that the names in `accepted` reach each run, that marked runs are discarded, and that the other sites are still searched among many accepted identifiers
+- that `accepted` and `accepted_calls` reach each run and are matched exactly, that marked runs are discarded, and that the other sites and calls are still searched, even among many accepted identifiers and stable listings
 - the rest of what a survey gives: the order and limit of its findings, whether it's complete, its needless names, and that a test is steady with its list
 - that a stable collection keeps its order when its equal items print in different orders, as Sets do
 - that no site is blamed for a result that changes by itself
