@@ -172,7 +172,7 @@ That call gets the conventional answer, and no finding names it. The site's othe
 - **A survey** keeps your accepted calls in all of its searches. It still sets each finding's whole sites aside, and `needless` and `to_accept` have only sites. So keep your `accepted_calls` when you paste its list.
 
 ## What's proved
-The proofs about items are for one record type, with an integer key and the comparisons in proved.stet. Other types, keys and comparisons are only tested, and that includes keys that are NaN. The proofs cover calls that return.
+The proofs about items are for one record type, with an integer key and the comparisons in proved.stet. Other types, keys and comparisons are only tested, and that includes keys that are NaN. The proofs don't rule out a panic, or a call that never ends.
 
 These hold whatever variations are searched for or replayed.
 - A listing or a sort has exactly the items that it was given.
@@ -183,21 +183,25 @@ These hold whatever variations are searched for or replayed.
 - A fresh identifier is positive, and differs from every other one of its run.
 - An unchanged collection's stable listings at one site agree, whatever is asked between them.
 
-A `Run.conventional()` is proved to give the conventional answers in the table above, whatever it was asked before. For `sorted_with`, that's proved of a comparison with `<`.
+The conventional answers are the ones in the first table. For `sorted_with`, these rules about them are proved only of a comparison with `<`.
+- A `Run.conventional()` gives them, whatever it was asked before.
+- An accepted site or call is never varied. It gets them too, whatever else its run varies, with two exceptions. Its identifier may already have been given out, or an accepted call may list a stable collection that an earlier call varied. Your test then sees another answer, and it's proved that the run is marked to be discarded.
 
-The same is proved of an accepted site, whatever else its run varies, and so is that no variation is made there. For an identifier, it's proved that the run's nth is n, or else the run is marked to be discarded.
+It's also proved that each site numbers its own calls in order, whatever they ask for.
 
-It's proved of an accepted call too, except that a stable listing is in the given order or else the run is marked to be discarded. It's also proved that each call, of any kind, adds one to the count of its own site and no other.
-
-It's checked on every call, by running the test again, that all of a finding's variations are made and change the result with everything else conventional, that they leave each accepted site and call its identifiers and stable orders, and that the result changes back without them. That goes for each finding of a survey too.
+Findings aren't proved. Instead, `check`, `investigate` and `survey` check each one on every call, by running the test again:
+- With everything else conventional, all of its variations are made, and the result changes.
+- In that run, every accepted site and call gets its conventional answer.
+- Without the variations, the result changes back.
 
 The rest is only tested:
 - that legal variations are made at all, since the proofs would allow refusing them, and that each legal order can come up. That's tried in full for short sorts, and for any three items of longer ones
 - that `sorted_with` does answer a list that's within its limit or has the promise, and that a refusal comes at once and says why (test/refusal.sh)
 - that the search finds a dependence, and that a finding needs each of its variations
+- telling whether a result changed, which both the search and the check of a finding rely on. Beside a NaN, that can go wrong either way if a Map's values print their own commas or quotes (REVIEWS.md)
 - that `accepted` and `accepted_calls` reach each run and are matched exactly, that marked runs are discarded, and that the other sites and calls are still searched, even among many accepted identifiers and stable listings
 - the rest of what a survey gives: the order and limit of its findings, whether it's complete, its needless names, and that a test is steady with its list
-- that a stable collection keeps its order when its equal items print in different orders, as Sets do
+- that a stable collection can get another order once it changes, and keeps its order when its equal items print in different orders, as Sets do
 - that no site is blamed for a result that changes by itself
 - that a test which relies only on what's promised isn't reported, even if it returns a NaN or falsely promises a weak order
 - that a replay gives the answers that the reported run got, and that the line to replay and the list to accept compile when they're pasted (test/paste.sh)
