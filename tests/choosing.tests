@@ -1,5 +1,6 @@
-import shakeout { Run, UnusedVariation, replay }
-import ./helpers { trade }
+import random
+import shakeout { Run, UnusedVariation, check, investigate, replay }
+import ./helpers { finding_in, trade }
 
 const words: List<Text> = ["pear", "fig", "plum", "yam"]
 
@@ -35,4 +36,39 @@ test "a key that's NaN is only chosen if they all are" {
   keys = [0.0 / 0.0, 0.0 / 0.0, 1.0]
   expect run.min_by("a", [0, 1, 2], i => keys[i]) == 2
   expect run.min_by("a", [0, 1], i => keys[i]) == 0
+}
+
+test "a key with jitter still picks the best" {
+  var jitter = random.new(1), run = Run.conventional()
+  loads = each([10, 20, 30].list(), [])
+  expect run.min_by("a", loads, load => F64(load) + jitter.float()) == loads.first()
+  expect run.max_by("a", loads, load => F64(load) + jitter.float()) == loads.last()
+  expect check(
+    varied => varied.min_by("a", loads, load => F64(load) + jitter.float()) == loads.first()
+  )
+  expect check(
+    varied => varied.max_by("a", loads, load => F64(load) + jitter.float()) == loads.last()
+  )
+}
+
+// Ann and Bo tie, and Cy's key grows each time that it's read.
+fn least_asked(edit run: Run) -> Text {
+  names: List<Text> = ["Ann", "Bo", "Cy"]
+  var readings = 0
+  run.min_by("a", names, name => {
+    if name != "Cy" { return 0 }
+    readings += 1
+    readings
+  }) else "nobody"
+}
+
+test "a tie is still varied beside a key that changes" {
+  expect replay([], least_asked) == "Ann"
+  expect finding_in(investigate(least_asked)).causes == ["a, call 1: Bo was chosen in place of Ann"]
+}
+
+test "a key can borrow from its item, or own its memory" {
+  var run = Run.conventional()
+  expect run.min_by("a", words, word => word[1..]) == "yam"
+  expect run.max_by("a", words, word => (word.size, "{word}")) == "plum"
 }
