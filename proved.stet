@@ -125,6 +125,20 @@ pub fn winner(edit run: Run, site: Str, players: [Player]) -> Player? {
   run.max_by(site, players, player => player.score)
 }
 
+// A key can give anything at each reading, as one that reads the clock does.
+pub fn choices_by_changing_key(
+  edit run: Run,
+  site: Str,
+  players: [Player],
+  take readings: List<Int>,
+) -> (Player?, Player?) {
+  claim (result.0 is none) == players.is_empty() and (result.1 is none) == players.is_empty()
+
+  var rest = take readings
+  least = run.min_by(site, players, _ => rest.pop() else 0)
+  (least, run.max_by(site, players, _ => rest.pop() else 0))
+}
+
 pub type Kind =
   | listing
   | stable_listing

@@ -72,3 +72,42 @@ test "a key can borrow from its item, or own its memory" {
   expect run.min_by("a", words, word => word[1..]) == "yam"
   expect run.max_by("a", words, word => (word.size, "{word}")) == "plum"
 }
+
+type Reading = Int where 0 <= it <= 3
+type Readings = List<Reading> where 1 <= it.size <= 12
+type ItemCount = Int where 0 <= it <= 5
+
+test "whatever a key gives, it's read once for each item, and any of the best can be chosen" (
+  count: ItemCount,
+  readings: Readings,
+  is_least: Bool,
+) {
+  items = List.filled_by(count, item => item)
+  var chosen = Set<Int>(), best = Set<Int>()
+  _ = investigate(run => {
+    var seen = List<(Int, Int)>()
+    choice = if is_least {
+      run.min_by("a", items, item => next_reading(item, readings, edit seen))
+    } else {
+      run.max_by("a", items, item => -next_reading(item, readings, edit seen))
+    }
+
+    expect (choice is none) == items.is_empty()
+    expect seen.map(((item, _)) => item).sorted() == items
+    if choice is some(item) { chosen.add(item) }
+    for (item, key) in seen {
+      if seen.all(((_, other)) => key <= other) { best.add(item) }
+    }
+
+    true
+  })
+
+  expect chosen == best
+}
+
+// A key that goes round the readings, whichever item it's asked about.
+fn next_reading(item: Int, readings: [Reading], edit seen: List<(Int, Int)>) -> Int {
+  key = readings[seen.size % readings.size]
+  seen.push((item, key))
+  key
+}
