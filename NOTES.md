@@ -18,6 +18,7 @@
 12. If I accept just the list that a complete survey gave, my repeatable test is steady under otherwise equal options.
 13. When I replay a finding, every call that I accepted gives its conventional answer.
 14. No finding has a variation at a call that I accepted.
+15. A choice is none only if I gave no items, whatever my key does.
 
 ## Other rules
 - A stable collection is its site and its items in their given order. So the same items at another site, or given in another order, are another collection.

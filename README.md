@@ -50,6 +50,8 @@ demo/main.stet is a whole program, which finds an accident, replays it and check
 
 A stable listing's site names the collection, so use one name wherever it's listed. It's unchanged while it has the same items in the same given order. For a map, list its keys, since a changed value would count as a changed collection. Items are recognized by the characters that they print, in any order, so equal Sets count as one item. A change that only rearranges each item's printed characters, such as (1, 2) to (2, 1), therefore keeps the old order, and relying on that goes unreported. If your type has its own `equals`, equal values have to print the same characters.
 
+`min_by` and `max_by` read each item's key once, and the best are judged by those readings. So a key may read the clock or add jitter.
+
 Items, results and failures have to be `Shown`, so that a report can name them. To call your code with no varying, pass it a `Run.conventional()`.
 
 ## Sorting by a comparison
@@ -179,7 +181,7 @@ These hold whatever variations are searched for or replayed.
 - `sorted_by` is sorted.
 - Without the promise, every answer of `sorted_with` is sorted under any rule that has no cycle, and a list of over `max_checked_size` items gets no answer.
 - With the promise, it's sorted at any length if its comparison is a strict weak order, or the `<=` form of one.
-- A choice is one of the candidates, and is none only if there are none. `min_by` and `max_by` pick an item with the smallest or largest key.
+- A choice is one of the candidates, and is none only if there are none, even if a key changes at each reading. With a key that doesn't change, `min_by` and `max_by` pick an item with the smallest or largest.
 - A fresh identifier is positive, and differs from every other one of its run.
 - An unchanged collection's stable listings at one site agree, whatever is asked between them.
 
@@ -196,6 +198,7 @@ Findings aren't proved. Instead, `check`, `investigate` and `survey` check each 
 
 The rest is only tested:
 - that legal variations are made at all, since the proofs would allow refusing them, and that each legal order can come up. That's tried in full for short sorts, and for any three items of longer ones
+- that a choice is among the best by one reading of a key that changes
 - that `sorted_with` does answer a list that's within its limit or has the promise, and that a refusal comes at once and says why (test/refusal.sh)
 - that the search finds a dependence, and that a finding needs each of its variations
 - telling whether a result changed, which both the search and the check of a finding rely on. Beside a NaN, that can go wrong either way if a Map's values print their own commas or quotes (REVIEWS.md)

@@ -216,7 +216,8 @@ pub fn Run.min_by<T: Copy + Shown, K: Ordered>(
   items: [T],
   key: fn(T) -> K,
 ) -> T? {
-  @choose(site, tied_with(items.find_min_by(key), items, key))
+  keys = items.map(key)
+  @choose(site, tied_with(keys.find_min_by(each => borrowed(each)), items, keys))
 }
 
 // Picks one of the items that have the largest key. The conventional pick is the first of them.
@@ -226,14 +227,39 @@ pub fn Run.max_by<T: Copy + Shown, K: Ordered>(
   items: [T],
   key: fn(T) -> K,
 ) -> T? {
-  @choose(site, tied_with(items.find_max_by(key), items, key))
+  keys = items.map(key)
+  @choose(site, tied_with(keys.find_max_by(each => borrowed(each)), items, keys))
 }
 
-// Returns the item at a position, and those that have the same key.
-fn tied_with<T: Copy, K: Ordered>(position: Int?, items: [T], key: fn(T) -> K) -> List<T> {
-  best_key = key(items[position else return []])
-  items.filter(item => keys_tie(key(item), best_key))
+// Returns the item at a position, and those that have the same key. It's given one reading of each
+// key, since another may differ, as it does if the key reads the clock.
+fn tied_with<T: Copy, K: Ordered>(position: Int?, items: [T], keys: [K]) -> List<T> {
+  require keys.size == items.size
+  require if position is some(best) { 0 <= best < keys.size }
+  claim if position is some(best) and keys[..best].all(key => not keys_tie(key, keys[best])) {
+    identical(result.first(), items.get(best))
+  }
+
+  claim result.is_empty() == (position is none)
+  claim every tied in result {
+    position is some(best) and any at in 0..items.size {
+      identical(tied, items[at]) and keys_tie(keys[at], keys[best])
+    }
+  }
+
+  best = position else return []
+  var tied = List<T>()
+  for at, item in items {
+    invariant tied.is_empty() == keys[..at].all(key => not keys_tie(key, keys[best]))
+
+    if keys_tie(keys[at], keys[best]) { tied.push(item) }
+  }
+
+  tied
 }
+
+// A key can't be returned by value, since it may not be Copy.
+inline fn borrowed<K>(key: K) -> read K { key }
 
 // A key that holds a NaN doesn't even equal itself, but std ranks all such keys alike.
 inline fn keys_tie<K: Ordered>(a: K, b: K) -> Bool { a == b or (a != a and b != b) }
