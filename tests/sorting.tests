@@ -1,4 +1,5 @@
-import shakeout { Run, UnusedVariation, investigate, replay }
+import random
+import shakeout { Options, Run, UnusedVariation, check, investigate, replay }
 import ./helpers { trade }
 
 const words: List<Text> = ["pear", "fig", "plum", "yam", "apple"]
@@ -52,4 +53,12 @@ test "a conventional sort is stable even if the comparison is <=" (items: List<u
   expect run.sorted_with("a", items, (a, b) => a % 3 <= b % 3, items.size, is_promised)
     == items.sorted_by(n => n % 3)
   expect run.sorted_with("a", [1, 2, 3, 4], (a, b) => a % 2 <= b % 2) == [2, 4, 1, 3]
+}
+
+// Neighbors may tie, but 0's key is always less than 2's.
+test "a key with jitter never carries an item past one that it can't tie with" {
+  var jitter = random.new(1)
+  expect check(Options { runs: 20_000 }, run => {
+    run.sorted_by("a", [0, 1, 2], n => n + jitter.below(2)).first_where(n => n != 1) == 0
+  })
 }
