@@ -62,3 +62,27 @@ test "a key with jitter never carries an item past one that it can't tie with" {
     run.sorted_by("a", [0, 1, 2], n => n + jitter.below(2)).first_where(n => n != 1) == 0
   })
 }
+
+type Reading = Int where 0 <= it <= 2
+type Readings = List<Reading> where 1 <= it.size <= 30
+
+test "whatever a key gives, no item is sorted behind one whose key was always greater" (
+  readings: Readings,
+) {
+  start = each(0..10)
+  _ = investigate(Options { runs: 10 }, run => {
+    var seen = List<List<Int>>.filled(4, []), count = start
+    sorted = run.sorted_by("a", [0, 1, 2, 3], item => {
+      count += 1
+      key = item + readings[count % readings.size]
+      seen[item].push(key)
+      key
+    })
+
+    for at, item in sorted {
+      expect sorted[..at].all(earlier => seen[earlier].any(a => seen[item].any(b => a <= b)))
+    }
+
+    true
+  })
+}
