@@ -31,6 +31,7 @@
 - Varying an identifier makes it trade places with a later one, so that later call gets the earlier number.
 - The search jumps at most 2^30 identifiers ahead, so they fit in an i32 in any run that asks for fewer than 2^30.
 - Keys that are or hold a NaN sort last and tie with each other, and one is chosen only if every key is such.
+- `sorted_by` sorts by one reading of each key, and finds ties by another. That only shows if a key changes.
 - A finding that reached `max_narrowing_runs` says so. It still reproduces, but may have more variations than it needs.
 - If the test fails during a replay, that failure is passed on, even if a variation went unused.
 - A variation prints as code, in which a site's name has an escape for anything that isn't printable ASCII.

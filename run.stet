@@ -117,7 +117,20 @@ pub fn Run.sorted_by<T: Shown, K: Ordered>(
 
   var sorted = take items
   sorted.sort_by(key)
-  @reorder_ties(site, edit sorted, (a, b) => keys_tie(key(a), key(b)))
+
+  // Ties go by one reading of each key. By two, an item could link others that never tie.
+  keys = sorted.map(key)
+  swaps = @ask_about_ties(site, keys, keys_tie, at => "{sorted[at]}")
+  spec conventional = sorted
+  for swap in swaps {
+    invariant is_permutation(sorted, conventional)
+    invariant if conventional.all(item => key(item) == key(item)) {
+      every i in 0..sorted.size { key(sorted[i]) == key(conventional[i]) }
+    }
+
+    sorted.swap(swap.first, swap.second)
+  }
+
   sorted
 }
 
@@ -287,23 +300,31 @@ pub fn Run.fresh_id(edit self, site: Str) -> Int {
 // Whether `fresh_id` could still return this identifier.
 pub spec fn Run.is_unused(self, id: Int) -> Bool { @ids.is_unused(id) }
 
-// Makes the swaps that the plan proposes, unless one of them is between items that don't tie.
+// Returns the swaps that the plan proposes, unless one of them is between items that don't tie.
+inline fn Run.ask_about_ties<T>(
+  edit self,
+  site: Str,
+  items: [T],
+  are_tied: fn(T, T) -> Bool,
+  label_at: fn(Size) -> Text,
+) -> List<Swap> {
+  @journal.ask(
+    site,
+    :order(group_sizes(items, are_tied)),
+    label_at,
+    swaps => swaps.all(swap => {
+      swap.second < items.size and are_tied(items[swap.first], items[swap.second])
+    }),
+  )
+}
+
 inline fn Run.reorder_ties<T: Shown>(
   edit self,
   site: Str,
   edit items: [T],
   are_tied: fn(T, T) -> Bool,
 ) {
-  sizes = group_sizes(items, are_tied)
-  swaps = @journal.ask(
-    site,
-    :order(sizes),
-    at => "{items[at]}",
-    swaps => swaps.all(swap => {
-      swap.second < items.size and are_tied(items[swap.first], items[swap.second])
-    }),
-  )
-
+  swaps = @ask_about_ties(site, items, are_tied, at => "{items[at]}")
   for swap in swaps {
     invariant is_permutation(items, old items)
     invariant if is_transitive(old items, are_tied) {
