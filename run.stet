@@ -229,8 +229,7 @@ pub fn Run.min_by<T: Copy + Shown, K: Ordered>(
   items: [T],
   key: fn(T) -> K,
 ) -> T? {
-  keys = items.map(key)
-  @choose(site, tied_with(keys.find_min_by(each => borrowed(each)), items, keys))
+  @choose(site, places_of_best(items, key, (a, b) => a < b).map(at => items[at]))
 }
 
 // Picks one of the items that have the largest key. The conventional pick is the first of them.
@@ -240,39 +239,39 @@ pub fn Run.max_by<T: Copy + Shown, K: Ordered>(
   items: [T],
   key: fn(T) -> K,
 ) -> T? {
-  keys = items.map(key)
-  @choose(site, tied_with(keys.find_max_by(each => borrowed(each)), items, keys))
+  @choose(site, places_of_best(items, key, (a, b) => a > b).map(at => items[at]))
 }
 
-// Returns the item at a position, and those that have the same key. It's given one reading of each
-// key, since another may differ, as it does if the key reads the clock.
-fn tied_with<T: Copy, K: Ordered>(position: Int?, items: [T], keys: [K]) -> List<T> {
-  require keys.size == items.size
-  require if position is some(best) { 0 <= best < keys.size }
-  claim if position is some(best) and keys[..best].all(key => not keys_tie(key, keys[best])) {
-    identical(result.first(), items.get(best))
-  }
+// Returns the positions of the items whose key no other beats. It reads each key once, since
+// another reading may differ, as it does if the key reads the clock. Any key beats one that holds a
+// NaN.
+inline fn places_of_best<T, K: Ordered>(
+  items: [T],
+  key: fn(T) -> K,
+  beats: fn(K, K) -> Bool,
+) -> List<Size> {
+  if items.is_empty() { return [] }
+  var best = key(items[0]), places: List<Size> = [0]
+  for at in 1..items.size {
+    invariant not places.is_empty() and every place in places { 0 <= place < at }
+    invariant every place in places { keys_tie(key(items[place]), best) }
+    invariant if items.all(item => key(item) == key(item)) {
+      (every i in 0..at { not beats(key(items[i]), best) })
+        and every i in 0..places[0] { beats(best, key(items[i])) }
+    }
 
-  claim result.is_empty() == (position is none)
-  claim every tied in result {
-    position is some(best) and any at in 0..items.size {
-      identical(tied, items[at]) and keys_tie(keys[at], keys[best])
+    reading = key(items[at])
+    if keys_tie(reading, best) {
+      places.push(at)
+    } else if reading == reading and (best != best or beats(reading, best)) {
+      best = reading
+      places.clear()
+      places.push(at)
     }
   }
 
-  best = position else return []
-  var tied = List<T>()
-  for at, item in items {
-    invariant tied.is_empty() == keys[..at].all(key => not keys_tie(key, keys[best]))
-
-    if keys_tie(keys[at], keys[best]) { tied.push(item) }
-  }
-
-  tied
+  places
 }
-
-// A key can't be returned by value, since it may not be Copy.
-inline fn borrowed<K>(key: K) -> read K { key }
 
 // A key that holds a NaN doesn't even equal itself, but std ranks all such keys alike.
 inline fn keys_tie<K: Ordered>(a: K, b: K) -> Bool { a == b or (a != a and b != b) }
@@ -308,14 +307,9 @@ inline fn Run.ask_about_ties<T>(
   are_tied: fn(T, T) -> Bool,
   label_at: fn(Size) -> Text,
 ) -> List<Swap> {
-  @journal.ask(
-    site,
-    :order(group_sizes(items, are_tied)),
-    label_at,
-    swaps => swaps.all(swap => {
-      swap.second < items.size and are_tied(items[swap.first], items[swap.second])
-    }),
-  )
+  @journal.ask(site, :order(group_sizes(items, are_tied)), label_at, swaps => swaps.all(swap => {
+    swap.second < items.size and are_tied(items[swap.first], items[swap.second])
+  }))
 }
 
 inline fn Run.reorder_ties<T: Shown>(

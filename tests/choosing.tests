@@ -111,3 +111,15 @@ fn next_reading(item: Int, readings: [Reading], edit seen: List<(Int, Int)>) -> 
   seen.push((item, key))
   key
 }
+
+const parts: List<F64> = [0.0 / 0.0, -0.0, 0.0, 1.0]
+
+test "a conventional choice is std's, even if part of a key is NaN" (
+  drawn: List<(Reading, Reading)>,
+) {
+  keys = drawn.map(((a, b)) => (parts[a], parts[b]))
+  places = List.filled_by(keys.size, at => at)
+  var run = Run.conventional()
+  expect run.min_by("a", places, at => keys[at]) == keys.find_min_by(key => key)
+  expect run.max_by("a", places, at => keys[at]) == keys.find_max_by(key => key)
+}
