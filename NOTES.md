@@ -11,7 +11,7 @@
 5. With no variations, I get the conventional answers.
 6. The variations in a report reproduce the failure, with everything else conventional.
 7. A test that relies only on what's promised is never reported.
-8. Any legal order or choice can come up in a search, unless I made a false promise or my sort's rule has a cycle. But a stable collection keeps its old order after a change that only rearranges each item's printed characters, such as (1, 2) to (2, 1).
+8. Any legal order or choice can come up in a search, unless I made a false promise or my sort's rule has a cycle, or the run is past its limit of calls. But a stable collection keeps its old order after a change that only rearranges each item's printed characters, such as (1, 2) to (2, 1).
 9. A site that I accepted is never varied, named in a finding, or listed as varied.
 10. When I replay a finding, every site that I accepted gives its conventional answers. For an identifier, that means that the run's nth is n.
 11. Each finding of a survey reproduces by itself, with everything else conventional, and no two share a site.
@@ -26,6 +26,7 @@
 - Any result that differs from the conventional one counts as the failure. So narrowing may end at another wrong result than the first one seen.
 - A Run keeps a small record of each different stable collection that it has listed, and every swap that it has made, until it's dropped.
 - Each site counts its own calls, from 1. A repeated stable listing counts as a call, though only the first can be varied.
+- Accepted calls and repeated stable listings count toward a run's limit of calls. A call past it can still get an identifier that an earlier one traded away.
 - A variation is made whole or not at all. If its swaps would leave the answer illegal, the answer stays conventional.
 - A swap's positions count from 0 in the conventional answer: the listing, the sorted list, the tied candidates, or the queue of unused identifiers.
 - Varying an identifier makes it trade places with a later one, so that later call gets the earlier number.

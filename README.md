@@ -81,6 +81,8 @@ With the promise, a check of 200,000 items takes about 0.4 s. `sorted_by` needs 
 
 The first three can take `Options { runs: 100, seed: 0, max_narrowing_runs: 10_000, accepted: [], accepted_calls: [], max_findings: 20 }` before the test. Those are the defaults. The first varied run reverses everything and the rest are random, so a steady verdict is evidence and not proof. `check` and `investigate` report one accident at a time.
 
+**A search stops varying a run that goes on too long,** so that a loop which retries until it gets the conventional answer ends. Once the run has made twice as many calls as the conventional run, plus 10,000, counting all sites, none of its later calls is varied. Their answers are still legal, so a stable collection keeps the order that it was given, and identifiers stay unique. A loop that conventional answers don't end can still hang, such as one that waits for a varied stable listing to change. `replay` has no such limit.
+
 Results are compared with `==`. One that holds a NaN doesn't equal itself, so two of those are compared as they print, apart from the order of a Map's or a Set's entries. Beside a NaN, a change that doesn't show in print is missed.
 
 The test is called many times, so it should start from fresh state. If its result changes by itself, and that's noticed, it's `Unrepeatable`. A finding is repeated ten times with its variations and ten times without, so a result that changes at random is mistaken for one less than one time in a million. A failure in a varied run counts as a changed result, and one in the conventional run is passed on. A panic or a false `expect` stops everything before it can be narrowed. So return what you'd assert on, and wrap a step that may panic in `tasks.isolated`, after calling `sim.allow_panics`.
@@ -205,6 +207,7 @@ The rest is only tested:
 - that `accepted` and `accepted_calls` reach each run and are matched exactly, that marked runs are discarded, and that the other sites and calls are still searched, even among many accepted identifiers and stable listings
 - the rest of what a survey gives: the order and limit of its findings, whether it's complete, its needless names, and that a test is steady with its list
 - that a stable collection can get another order once it changes, and keeps its order when its equal items print in different orders, as Sets do
+- that a search stops varying a run at its limit of calls
 - that no site is blamed for a result that changes by itself
 - that a test which relies only on what's promised isn't reported, even if it returns a NaN or falsely promises a weak order
 - that a replay gives the answers that the reported run got, and that the line to replay and the list to accept compile when they're pasted (test/paste.sh)

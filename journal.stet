@@ -21,7 +21,7 @@ pub fn accepting(names: [Text], single_calls: [AcceptedCall]) -> Accepted {
 
 // Printing items is slow, so `explanations` is only filled in if `is_explaining`. Checking each
 // pair that a swap overturns is slow too, so for a sort with a promised weak order that's only done
-// if `is_careful`.
+// if `is_careful`. Only the first `call_limit` calls of the run can be varied.
 //
 // `due_ids` has the conventional identifier for each accepted call that took one, and the run
 // `lost_an_id` if one of those had already been given out. `due_orders` has the first listing of
@@ -32,6 +32,8 @@ pub type Journal {
   accepted: Accepted,
   is_explaining: Bool,
   pub readonly is_careful: Bool,
+  call_limit: Int,
+  pub readonly total_calls: Size = 0,
   call_counts: Map<Text, Size> = Map(),
   pub readonly variations: List<Variation> = [],
   pub readonly explanations: List<Text> = [],
@@ -47,8 +49,9 @@ pub fn Journal.new(
   take accepted: Accepted = none,
   is_explaining: Bool = false,
   is_careful: Bool = false,
+  call_limit: Int = Int.max_value(),
 ) -> Journal {
-  Journal { plan, accepted, is_explaining, is_careful }
+  Journal { plan, accepted, is_explaining, is_careful, call_limit }
 }
 
 pub inline fn Journal.accepts(self, site: Str) -> Bool {
@@ -69,7 +72,7 @@ inline fn Journal.singles_out_latest(self, site: Str) -> Bool {
 }
 
 // Counts a call, and returns the swaps to make in its answer. These are all that the plan proposes,
-// or none if the call is accepted or those would make the answer illegal.
+// or none if the call is accepted or past the limit, or those would make the answer illegal.
 pub fn Journal.ask(
   edit self,
   site: Str,
@@ -80,6 +83,7 @@ pub fn Journal.ask(
   claim if (old self).accepts_call(site, (old self).call_count(site) + 1) { result.is_empty() }
 
   call = @count_call(site)
+  if @total_calls > @call_limit { return [] }
 
   // The plan is asked even about an accepted call, so that the others get the same random numbers
   // as they would if it weren't.
@@ -112,6 +116,7 @@ pub fn Journal.is_spoiled(self) -> Bool { @lost_an_id or @lost_an_order }
 pub spec fn Journal.is_conventional(self) -> Bool { @plan.is_conventional() }
 
 fn Journal.count_call(edit self, site: Str) -> Size {
+  @total_calls += 1
   edit count = @call_counts.get_or_insert(site, 0)
   count += 1
   count

@@ -117,13 +117,17 @@ fn find_accident<R: Equal + Shown + Owned, E: Shown>(
   if repeat.change is not none { return :unrepeatable }
   usual = repeat.journal
 
+  // A loop that retries until it gets the conventional answer might never end without this.
+  call_limit = 2 * usual.total_calls + 10_000
+
   // For speed, a sort's promise of a weak order is trusted at first. If a change turns out to come
   // from leaving a list unsorted, the search starts again with care.
   for is_careful in [false, true] {
     var varied_sites = Set<Text>()
     var found = search(options.runs, options.seed, plan => {
       trial = until_unspoiled(plan, accepted, usual, tried => {
-        run_trial(Journal(tried, accepted, is_careful: is_careful), conventional, test_case)
+        journal = Journal(tried, accepted, is_careful: is_careful, call_limit: call_limit)
+        run_trial(journal, conventional, test_case)
       })
 
       for each in trial.journal.variations { varied_sites.add(each.site) }
@@ -135,7 +139,8 @@ fn find_accident<R: Equal + Shown + Owned, E: Shown>(
       trial = until_unspoiled(plan, accepted, usual, tried => {
         if runs_left == 0 { fail OutOfRuns {} }
         runs_left -= 1
-        run_trial(Journal(tried, accepted, is_careful: is_careful), conventional, test_case)
+        journal = Journal(tried, accepted, is_careful: is_careful, call_limit: call_limit)
+        run_trial(journal, conventional, test_case)
       })
 
       trial.culprits()
