@@ -30,6 +30,7 @@ pub data Options {
   accepted: List<Text> = [],
   accepted_calls: List<AcceptedCall> = [],
   max_findings: Int = 20,
+  looks_for_needless: Bool = true,
 } where runs >= 1, max_findings >= 1
 
 // `unrepeatable` means that the result changed even with the same answers, so the test depends on

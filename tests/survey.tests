@@ -34,6 +34,19 @@ test "an incomplete survey calls no name needless" {
   expect surveyed.to_accept == ["sum", "server", "order"]
 }
 
+test "a survey that doesn't look for needless names gets past an accepted accident that panics" {
+  names: List<Text> = ["Ann", "Bo", "Cy"]
+  headers: List<Text> = ["Host", "Accept"]
+  options = Options { accepted: ["legacy", "gone", "legacy"], looks_for_needless: false }
+  surveyed = survey(options, run => {
+    (names[run.fresh_id("legacy")], run.listing("headers", headers)[0])
+  })
+
+  expect surveyed.is_complete and surveyed.result == ("Bo", "Host")
+  expect found_sites(surveyed) == [["headers"]] and surveyed.needless.is_empty()
+  expect surveyed.to_accept == ["legacy", "gone", "headers"]
+}
+
 fn product(edit run: Run) -> Int { bit(edit run, "a") * bit(edit run, "b") }
 
 test "two sites that only matter together are one finding" {
