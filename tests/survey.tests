@@ -233,7 +233,8 @@ test "a test is steady with just the list that its survey gave" (
   sites: Sites,
   seed: Int,
 ) {
-  options = Options { runs: each(2, 3, 20), seed, accepted: sites.map(site => "{site.name}") }
+  accepted = sites.map(site => "{site.name}")
+  options = Options { runs: each(2, 3, 20), seed, accepted, looks_for_needless: each(true, false) }
   surveyed = survey(options, run => play(edit run, calls).parts)
   expect surveyed.is_complete and Set.of(surveyed.to_accept).size == surveyed.to_accept.size
   expect check(
@@ -243,4 +244,27 @@ test "a test is steady with just the list that its survey gave" (
   for name in options.accepted {
     expect surveyed.needless.has(name) != surveyed.to_accept.has(name)
   }
+}
+
+test "without looking for needless names, no accepted site is varied, and the rest is the same" (
+  calls: Calls,
+  sites: Sites,
+  seed: Int,
+) {
+  accepted = sites.map(site => "{site.name}")
+  options = Options { runs: 10, seed, accepted, max_findings: each(1, 20) }
+  surveyed = survey(Options { ..options, looks_for_needless: false }, run => {
+    for site in accepted { expect run.listing(site, [1, 2, 3]) == [1, 2, 3] }
+    play(edit run, calls).parts
+  })
+
+  looking = survey(options, run => {
+    for site in accepted { _ = run.listing(site, [1, 2, 3]) }
+    play(edit run, calls).parts
+  })
+
+  expect surveyed.findings == looking.findings and surveyed.is_complete == looking.is_complete
+  expect surveyed.needless.is_empty()
+  expect surveyed.to_accept
+    == Set.of(accepted).keys() + looking.to_accept.filter(site => not accepted.has(site))
 }
