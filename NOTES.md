@@ -12,7 +12,7 @@
 6. The variations in a report reproduce the failure, with everything else conventional.
 7. A test that relies only on what's promised is never reported.
 8. Any legal order or choice can come up in a search, unless I made a false promise or my sort's rule has a cycle, or the run is past its limit of calls. But a stable collection keeps its old order after a change that only rearranges each item's printed characters, such as (1, 2) to (2, 1).
-9. A site that I accepted is never varied, named in a finding, or listed as varied.
+9. A site that I accepted is never named in a finding, or listed as varied. It's never varied either, except by a survey that looks for needless names, which varies each one to see if it's needed.
 10. When I replay a finding, every site that I accepted gives its conventional answers. For an identifier, that means that the run's nth is n.
 11. Each finding of a survey reproduces by itself, with everything else conventional, and no two share a site.
 12. If I accept just the list that a complete survey gave, my repeatable test is steady under otherwise equal options.

@@ -79,7 +79,7 @@ With the promise, a check of 200,000 items takes about 0.4 s. `sorted_by` needs 
 | `survey(test)` | Returns a `Survey` of every accident that it can find, or fails with `Unrepeatable`. |
 | `replay(variations, test)` | Runs the test once. It fails with `UnusedVariation` if one no longer fits. |
 
-The first three can take `Options { runs: 100, seed: 0, max_narrowing_runs: 10_000, accepted: [], accepted_calls: [], max_findings: 20 }` before the test. Those are the defaults. The first varied run reverses everything and the rest are random, so a steady verdict is evidence and not proof. `check` and `investigate` report one accident at a time.
+The first three can take `Options { runs: 100, seed: 0, max_narrowing_runs: 10_000, accepted: [], accepted_calls: [], max_findings: 20, looks_for_needless: true }` before the test. Those are the defaults. The first varied run reverses everything and the rest are random, so a steady verdict is evidence and not proof. `check` and `investigate` report one accident at a time.
 
 **A search stops varying a run that goes on too long,** so that a loop which retries until it gets the conventional answer ends. Once the run has made twice as many calls as the conventional run, plus 10,000, counting all sites, none of its later calls is varied. Their answers are still legal, so a stable collection keeps the order that it was given, and identifiers stay unique. A loop that conventional answers don't end can still hang, such as one that waits for a varied stable listing to change. `replay` has no such limit.
 
@@ -144,10 +144,12 @@ To accept from now on: ["order"]
 | `result` | The conventional result. |
 | `findings` | At most `max_findings`, in the order that the conventional run first reaches one of their sites. No two share a site. |
 | `is_complete` | Whether a further search of the remaining sites was steady. If not, raise `max_findings`. |
-| `needless` | Each accepted name that the test is steady without, once the findings' sites are accepted and the earlier needless names are dropped. An incomplete survey has none. |
+| `needless` | Each accepted name that the test is steady without, once the findings' sites are accepted and the earlier needless names are dropped. A survey that's incomplete, or doesn't look for them, has none. |
 | `to_accept` | Your other names, and then the findings' sites, each once. |
 
 A survey makes a whole search for each finding, one more to see if it's complete, and then one for each accepted name. Each has its own `runs` and `max_narrowing_runs`.
+
+**Looking for needless names varies your accepted sites,** since each is searched as if it weren't accepted. If an accepted accident makes your test panic or hang, pass `looks_for_needless: false`. Then none of them is varied, no name is needless, and `to_accept` keeps all of your names. The findings and `is_complete` are the same.
 
 Accepted names match exactly, and a repeated or unreached one is harmless. An accepted site gives the conventional answer to whatever it's asked, so if it takes the run's nth identifier, that's n. The exception is a varied run that has already given n to another site. Identifiers stay unique, so your test sees another number, and shouldn't panic at it. That run is discarded, and made again without the jumps that could take an accepted site's number. With many accepted identifiers, expect two to four times as many runs. If the identifiers' own values decide where many accepted ones fall, most runs keep only the jumps that go past them all, so an accident that needs a short jump is harder to find.
 
@@ -189,7 +191,7 @@ These hold whatever variations are searched for or replayed.
 
 The conventional answers are the ones in the first table. For `sorted_with`, these rules about them are proved only of a comparison with `<`.
 - A `Run.conventional()` gives them, whatever it was asked before.
-- An accepted site or call is never varied. It gets them too, whatever else its run varies, with two exceptions. Its identifier may already have been given out, or an accepted call may list a stable collection that an earlier call varied. Your test then sees another answer, and it's proved that the run is marked to be discarded.
+- A site or call that a run accepts is never varied in it. It gets them too, whatever else its run varies, with two exceptions. Its identifier may already have been given out, or an accepted call may list a stable collection that an earlier call varied. Your test then sees another answer, and it's proved that the run is marked to be discarded.
 
 It's also proved that each site numbers its own calls in order, whatever they ask for.
 
@@ -205,7 +207,7 @@ The rest is only tested:
 - that the search finds a dependence, and that a finding needs each of its variations
 - telling whether a result changed, which both the search and the check of a finding rely on. Beside a NaN, that can go wrong either way if a Map's values print their own commas or quotes (REVIEWS.md)
 - that `accepted` and `accepted_calls` reach each run and are matched exactly, that marked runs are discarded, and that the other sites and calls are still searched, even among many accepted identifiers and stable listings
-- the rest of what a survey gives: the order and limit of its findings, whether it's complete, its needless names, and that a test is steady with its list
+- the rest of what a survey gives: the order and limit of its findings, whether it's complete, its needless names, that only looking for those varies an accepted site, and that a test is steady with its list
 - that a stable collection can get another order once it changes, and keeps its order when its equal items print in different orders, as Sets do
 - that a search stops varying a run at its limit of calls
 - that no site is blamed for a result that changes by itself

@@ -21,8 +21,8 @@ pub type Variation = variation.Variation
 
 // `runs` is how many times to vary the test before deciding that it's steady, and
 // `max_narrowing_runs` is how many more it may take to narrow a change. The same seed makes the
-// same runs. The sites that are named in `accepted` are never varied, and nor are the
-// `accepted_calls`. A survey stops at `max_findings`.
+// same runs. The sites that are named in `accepted` aren't varied, except by a survey that
+// `looks_for_needless` names, and the `accepted_calls` never are. A survey stops at `max_findings`.
 pub data Options {
   runs: Int = 100,
   seed: Int = 0,

@@ -6,7 +6,8 @@ part of shakeout
 // their sites, and no two share a site. It `is_complete` if the remaining sites were steady.
 //
 // `needless` has the accepted names that the test is steady without, which only a complete survey
-// can tell. `to_accept` has the other accepted names, and then the findings' sites.
+// that looks for them can tell. `to_accept` has the other accepted names, and then the findings'
+// sites.
 pub data Survey<R> {
   result: R,
   findings: List<Finding>,
@@ -56,7 +57,7 @@ pub fn survey<R: Equal + Shown + Owned, E: Shown>(
 
   // Each name is tried without the needless ones before it, since two may each hide one accident.
   var to_accept = given + findings.flat_map(sites_in), needless = List<Text>()
-  if is_complete {
+  if is_complete and options.looks_for_needless {
     for name in given {
       others = to_accept.filter(other => other != name)
       if finding_beyond(others, options, conventional, test_case) is none {
