@@ -1,7 +1,7 @@
 # Notes
 
 ## Open questions about the spec
-- What should an accepted call get if it lists a stable collection that an earlier call of the run has varied? It can't have both the conventional order and the collection's one order (rule 4). For now the collection keeps its order, and that run is discarded, as one that gives away an accepted identifier is. So accepting any listing of a stable collection hides the accidents in all of its listings.
+None.
 
 ## Rules that must always hold
 1. A listing has exactly the items that I gave it.
@@ -33,6 +33,7 @@
 - The search jumps at most 2^30 identifiers ahead, so they fit in an i32 in any run that asks for fewer than 2^30.
 - Keys that are or hold a NaN sort last and tie with each other, and one is chosen only if every key is such.
 - `sorted_by` sorts by one reading of each key, and finds ties by another. That only shows if a key changes.
+- Beside a NaN, results are compared by their print. If what a Map or a Set holds prints its own commas, quotes or brackets, a change can be missed, or a sound test reported in spite of rule 7. The owner has settled for that.
 - A finding that reached `max_narrowing_runs` says so. It still reproduces, but may have more variations than it needs.
 - If the test fails during a replay, that failure is passed on, even if a variation went unused.
 - A variation prints as code, in which a site's name has an escape for anything that isn't printable ASCII.
@@ -42,7 +43,7 @@
 - A replay compares each pair that a variation of `sorted_with` overturns, however long the list is. So it's slow for a large finding that was cut short.
 - If a change turns out to come from unsorting a list whose promise is false, the search starts again and compares those pairs too. That can double `runs` and `max_narrowing_runs`.
 - A run that gives the identifier of an accepted site or call to another call is no grounds for a finding. The accepted one gets an earlier number that's still unused.
-- Nor is a run in which an accepted call lists a stable collection that's already varied.
+- Nor is a run in which an accepted call lists a stable collection that's already varied, and which keeps that order. So accepting any listing of a stable collection accepts them all.
 - Such a run is made again without the variations that could do that, and only the last try counts toward the varied sites. Those repeats come on top of `runs`, but count toward `max_narrowing_runs`.
 - Accepting a site or a call doesn't change the random numbers that a seed gives the others, so long as the test makes the same calls.
 - Only a failure in a survey's very first run is passed on. One in a later conventional run makes it unrepeatable.

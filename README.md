@@ -83,7 +83,7 @@ The first three can take `Options { runs: 100, seed: 0, max_narrowing_runs: 10_0
 
 **A search stops varying a run that goes on too long,** so that a loop which retries until it gets the conventional answer ends. Once the run has made twice as many calls as the conventional run, plus 10,000, counting all sites, none of its later calls is varied. Their answers are still legal, so a stable collection keeps the order that it was given, and identifiers stay unique. A loop that conventional answers don't end can still hang, such as one that waits for a varied stable listing to change. `replay` has no such limit.
 
-Results are compared with `==`. One that holds a NaN doesn't equal itself, so two of those are compared as they print, apart from the order of a Map's or a Set's entries. Beside a NaN, a change that doesn't show in print is missed.
+Results are compared with `==`. One that holds a NaN doesn't equal itself, so two of those are compared as they print, apart from the order of a Map's or a Set's entries. Beside a NaN, a change that doesn't show in print is missed. And if what a Map or a Set holds prints its own commas, quotes or brackets, the comparison can go wrong either way: a change can be missed, or a sound test reported. So return something in place of the NaN, such as none.
 
 The test is called many times, so it should start from fresh state. If its result changes by itself, and that's noticed, it's `Unrepeatable`. A finding is repeated ten times with its variations and ten times without, so a result that changes at random is mistaken for one less than one time in a million. A failure in a varied run counts as a changed result, and one in the conventional run is passed on. A panic or a false `expect` stops everything before it can be narrowed. So return what you'd assert on, and wrap a step that may panic in `tasks.isolated`, after calling `sim.allow_panics`.
 
@@ -205,7 +205,7 @@ The rest is only tested:
 - that a choice is among the best by one reading of a key that changes
 - that `sorted_with` does answer a list that's within its limit or has the promise, and that a refusal comes at once and says why (test/refusal.sh)
 - that the search finds a dependence, and that a finding needs each of its variations
-- telling whether a result changed, which both the search and the check of a finding rely on. Beside a NaN, that can go wrong either way if a Map's values print their own commas or quotes (REVIEWS.md)
+- telling whether a result changed, which both the search and the check of a finding rely on. Beside a NaN, that can go wrong either way, as "Running a test" says
 - that `accepted` and `accepted_calls` reach each run and are matched exactly, that marked runs are discarded, and that the other sites and calls are still searched, even among many accepted identifiers and stable listings
 - the rest of what a survey gives: the order and limit of its findings, whether it's complete, its needless names, that only looking for those varies an accepted site, and that a test is steady with its list
 - that a stable collection can get another order once it changes, and keeps its order when its equal items print in different orders, as Sets do
