@@ -69,7 +69,7 @@ Comparing every pair takes quadratic time and memory, in every run. These are ro
 | 1,000 | 75 ms | 0.5 s |
 | 10,000 | 15 s | 1 minute |
 
-With the promise, a check of 200,000 items takes about 0.4 s. `sorted_by` needs no promise and has no limit.
+With the promise, a check of 200,000 items takes about 0.4 s. A false promise can cost a search the fast sort for lists of about that size or less, but not for much longer ones. `sorted_by` needs no promise and has no limit.
 
 ## Running a test
 | Call | What it does |
@@ -209,6 +209,7 @@ The rest is only tested:
 - that `accepted` and `accepted_calls` reach each run and are matched exactly, that marked runs are discarded, and that the other sites and calls are still searched, even among many accepted identifiers and stable listings
 - the rest of what a survey gives: the order and limit of its findings, whether it's complete, its needless names, that only looking for those varies an accepted site, and that a test is steady with its list
 - that a stable collection can get another order once it changes, and keeps its order when its equal items print in different orders, as Sets do
+- that a false promise in a short sort doesn't slow a long one
 - that a search stops varying a run at its limit of calls
 - that no site is blamed for a result that changes by itself
 - that a test which relies only on what's promised isn't reported, even if it returns a NaN or falsely promises a weak order

@@ -20,8 +20,9 @@ pub fn accepting(names: [Text], single_calls: [AcceptedCall]) -> Accepted {
 }
 
 // Printing items is slow, so `explanations` is only filled in if `is_explaining`. Checking each
-// pair that a swap overturns is slow too, so for a sort with a promised weak order that's only done
-// if `is_careful`. Only the first `call_limit` calls of the run can be varied.
+// pair that a swap overturns is slow too, so a sort's promise of a weak order is trusted if it has
+// more than `checked_size` items. `shortest_trusted` is the size of the shortest such sort that was
+// varied. Only the first `call_limit` calls of the run can be varied.
 //
 // `due_ids` has the conventional identifier for each accepted call that took one, and the run
 // `lost_an_id` if one of those had already been given out. `due_orders` has the first listing of
@@ -31,7 +32,8 @@ pub type Journal {
   plan: Plan,
   accepted: Accepted,
   is_explaining: Bool,
-  pub readonly is_careful: Bool,
+  pub readonly checked_size: Size,
+  pub readonly shortest_trusted: Size? = none,
   call_limit: Int,
   pub readonly total_calls: Size = 0,
   call_counts: Map<Text, Size> = Map(),
@@ -48,10 +50,10 @@ pub fn Journal.new(
   take plan: Plan,
   take accepted: Accepted = none,
   is_explaining: Bool = false,
-  is_careful: Bool = false,
+  checked_size: Size = 0,
   call_limit: Int = Int.max_value(),
 ) -> Journal {
-  Journal { plan, accepted, is_explaining, is_careful, call_limit }
+  Journal { plan, accepted, is_explaining, checked_size, call_limit }
 }
 
 pub inline fn Journal.accepts(self, site: Str) -> Bool {
@@ -100,6 +102,10 @@ pub fn Journal.record_id(edit self, site: Str, id: Int, conventional: Int) {
   if not @accepts(site) and not @singles_out_latest(site) { return }
   @due_ids.push(conventional)
   if id != conventional { @lost_an_id = true }
+}
+
+pub fn Journal.record_trusted(edit self, size: Size) {
+  @shortest_trusted = min(size, @shortest_trusted else size)
 }
 
 // Counts a call that lists a stable collection again, and so has to give the first one's answer.

@@ -172,9 +172,11 @@ pub fn Run.sorted_with<T: Shown>(
   prove if is_weak_order(old items, before) { is_weak_order(sorted, before) }
   if not promises_weak_order {
     mend_order(edit sorted, before)
-  } else if not @journal.is_careful {
+  } else if sorted.size > @journal.checked_size {
     spec conventional = sorted
+    count = @journal.variations.size
     @reorder_ties(site, edit sorted, (a, b) => tie(a, b, before))
+    if @journal.variations.size > count { @journal.record_trusted(sorted.size) }
     prove if is_weak_order(conventional, before) and is_in_order(conventional, before) {
       is_in_order(sorted, before)
     }

@@ -11,7 +11,7 @@ import ./plan { follow }
 import ./retry { until_unspoiled }
 import ./run as runs
 import ./search { search }
-import ./trial { run_trial }
+import ./trial { Trial, run_trial }
 import ./variation
 
 pub type AcceptedCall = journals.AcceptedCall
@@ -122,12 +122,13 @@ fn find_accident<R: Equal + Shown + Owned, E: Shown>(
   call_limit = 2 * usual.total_calls + 10_000
 
   // For speed, a sort's promise of a weak order is trusted at first. If a change turns out to come
-  // from leaving a list unsorted, the search starts again with care.
-  for is_careful in [false, true] {
+  // from leaving a list unsorted, the search starts again, and only trusts longer sorts.
+  var checked_size: Size = 0
+  loop {
     var varied_sites = Set<Text>()
     var found = search(options.runs, options.seed, plan => {
       trial = until_unspoiled(plan, accepted, usual, tried => {
-        journal = Journal(tried, accepted, is_careful: is_careful, call_limit: call_limit)
+        journal = Journal(tried, accepted, checked_size: checked_size, call_limit: call_limit)
         run_trial(journal, conventional, test_case)
       })
 
@@ -140,7 +141,7 @@ fn find_accident<R: Equal + Shown + Owned, E: Shown>(
       trial = until_unspoiled(plan, accepted, usual, tried => {
         if runs_left == 0 { fail OutOfRuns {} }
         runs_left -= 1
-        journal = Journal(tried, accepted, is_careful: is_careful, call_limit: call_limit)
+        journal = Journal(tried, accepted, checked_size: checked_size, call_limit: call_limit)
         run_trial(journal, conventional, test_case)
       })
 
@@ -149,39 +150,67 @@ fn find_accident<R: Equal + Shown + Owned, E: Shown>(
       was_cut_short = true
     }
 
-    if confirm(found, was_cut_short, accepted, conventional, test_case) is some(finding) {
-      if not is_repeatable(found, is_careful, conventional, test_case) { break }
+    careful = run_with_care(found, checked_size, accepted, conventional, test_case)
+    if confirm(found, was_cut_short, conventional, careful) is some(finding) {
+      if not is_repeatable(found, checked_size, conventional, test_case) { break }
       return :depends(finding)
     }
 
-    if not unsorts(found, conventional, test_case) { break }
+    larger_size = careful.journal.checked_size
+    if not unsorts(found, checked_size, larger_size, conventional, test_case) { break }
+    checked_size = larger_size
   }
 
   :unrepeatable
 }
 
-// Whether these variations only fit if each promise of a weak order is trusted.
-fn unsorts<R: Equal + Shown + Owned, E: Shown>(
-  variations: [Variation],
-  conventional: R,
-  test_case: fn(edit Run) -> R fails E,
-) -> Bool {
-  quick = run_trial(Journal(follow(variations)), conventional, test_case)
-  careful = run_trial(Journal(follow(variations), is_careful: true), conventional, test_case)
-  quick.journal.variations == variations and careful.journal.variations != variations
-}
+// Sorts of up to this many items are cheap to check, so they stop being trusted together.
+const short_sort_size = 256
 
-// Returns a finding only if these variations all fit and change the result, with everything else
-// conventional, and leave the accepted calls their conventional answers.
-fn confirm<R: Equal + Shown + Owned, E: Shown>(
+// Runs these variations, and checks every sort that they vary, unless one of them doesn't fit. It
+// goes from short sorts to long ones, so that a short one's false promise is found cheaply. The
+// size at least doubles, which limits how often a search starts again.
+fn run_with_care<R: Equal + Shown + Owned, E: Shown>(
   variations: [Variation],
-  was_cut_short: Bool,
+  searched_size: Size,
   accepted: Accepted,
   conventional: R,
   test_case: fn(edit Run) -> R fails E,
+) -> Trial {
+  var checked_size = max(searched_size, short_sort_size)
+  loop {
+    journal = Journal(follow(variations), accepted, is_explaining: true, checked_size: checked_size)
+    trial = run_trial(journal, conventional, test_case)
+    if trial.journal.variations != variations { return trial }
+    checked_size = max(trial.journal.shortest_trusted else return trial, 2 * checked_size)
+  }
+}
+
+// Whether these variations fit if sorts are checked up to one size, but not up to a larger one.
+fn unsorts<R: Equal + Shown + Owned, E: Shown>(
+  variations: [Variation],
+  size: Size,
+  larger_size: Size,
+  conventional: R,
+  test_case: fn(edit Run) -> R fails E,
+) -> Bool {
+  if larger_size == size { return false }
+  fits = [size, larger_size].map(checked_size => {
+    journal = Journal(follow(variations), checked_size: checked_size)
+    run_trial(journal, conventional, test_case).journal.variations == variations
+  })
+
+  fits == [true, false]
+}
+
+// Returns a finding only if a trial of these variations made them all, changed the result, and left
+// the accepted calls their conventional answers.
+fn confirm<R: Shown>(
+  variations: [Variation],
+  was_cut_short: Bool,
+  conventional: R,
+  trial: Trial,
 ) -> Finding? {
-  journal = Journal(follow(variations), accepted, is_explaining: true, is_careful: true)
-  trial = run_trial(journal, conventional, test_case)
   varied = try trial.change
   if variations.is_empty() or trial.journal.variations != variations { return none }
   if trial.journal.is_spoiled() { return none }
@@ -196,12 +225,12 @@ const repeat_count = 10
 // Whether the result changes in every run with these variations, and in none without them.
 fn is_repeatable<R: Equal + Shown + Owned, E: Shown>(
   variations: [Variation],
-  is_careful: Bool,
+  checked_size: Size,
   conventional: R,
   test_case: fn(edit Run) -> R fails E,
 ) -> Bool {
   for _ in 0..repeat_count {
-    journal = Journal(follow(variations), is_careful: is_careful)
+    journal = Journal(follow(variations), checked_size: checked_size)
     if run_trial(journal, conventional, test_case).change is none { return false }
   }
 
@@ -225,7 +254,7 @@ UnusedVariation is Shown {
 // date can't pass for a fix.
 pub fn replay<R: Owned, E>(variations: [Variation], test_case: fn(edit Run) -> R fails E) -> R
     fails E | UnusedVariation {
-  var run = runs.start(Journal(follow(variations), is_careful: true))
+  var run = runs.start(Journal(follow(variations), checked_size: Size.largest()))
   outcome = test_case(edit run)
   made = Set.of(runs.finish(run).variations)
   if variations.first_where(each => not made.has(each)) is some(unused) {

@@ -84,6 +84,18 @@ fn expect_one_call_among_rows() {
   }
 }
 
+// The NaN makes the first promise false, but the second is true.
+fn expect_fast_beside_nan(site: Str, options: Options) {
+  totals = shakeout.check(options, run => {
+    scores =
+      run.sorted_with(site, [1.0, 0.0 / 0.0, 2.0], (a, b) => a < b, promises_weak_order: true)
+    rows = run.sorted_with("rows", numbers(), (a, b) => a % 2 < b % 2, promises_weak_order: true)
+    (scores.filter(score => not score.is_nan()), rows.sum())
+  })
+
+  if totals != ([1.0, 2.0], 19_999_900_000) { fail Unexpected { got: "{totals}" } }
+}
+
 fn main() {
   tasks.isolated(limits: tasks.Limits { memory: 32 << 20 }, ask_as_it_grows)
 
@@ -111,6 +123,9 @@ fn main() {
   }
 
   expect_one_call_among_rows()
+  expect_fast_beside_nan("scores", Options {})
+  expect_fast_beside_nan("rows", Options {})
+  expect_fast_beside_nan("rows", Options { runs: 10, max_narrowing_runs: 0 })
 
   if not shakeout.check(Options { runs: 10 }, has_legal_answers) {
     fail Unexpected { got: "an illegal answer" }
