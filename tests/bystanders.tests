@@ -1,6 +1,6 @@
 // Identifiers whose variation only matters through the number that a later call gets.
 import shakeout { Options, Run, check, investigate, replay, survey }
-import ./helpers { finding_in, trade }
+import ./helpers { blamed_in, finding_in, trade }
 
 fn is_order_first(edit run: Run) -> Bool {
   for _ in 0..5 { _ = run.fresh_id("log") }
@@ -34,4 +34,100 @@ test "one variation is blamed on whichever call's number matters" {
   [finding] = surveyed.findings else panic("got {surveyed}")
   expect finding.variations == [trade("a", 0, 1)] and surveyed.to_accept == [site]
   expect replay(finding.variations, two_ids) == (2, 1)
+}
+
+// A generated test takes these steps. Each part of its result says whether all of that part's
+// conditions held. Some steps decide how many calls come after them.
+type Site = a | b | c
+type Small = Int where 1 <= it <= 4
+
+type Use =
+  | ignored
+  | is_exactly(Small)
+  | is_below(Small)
+  | is_below_last
+  | is_odd
+  | logs_if_odd
+  | stops_unless_conventional
+  | coin
+
+data Step { site: Site, logs_before: Small?, use: Use, is_first_part: Bool }
+type Steps = List<Step> where 1 <= it.size <= 5
+
+// `used` has the start of a true cause for each answer that the test looked at.
+data Played {
+  parts: List<Bool> = [true, true],
+  used: List<Text> = [],
+  calls: Map<Text, Int> = Map(),
+  id_count: Int = 0,
+}
+
+fn Played.take_id(edit self, edit run: Run, site: Str, is_used: Bool) -> Int {
+  id = run.fresh_id(site)
+  @calls.increment(site)
+  @id_count += 1
+  if is_used {
+    @used.push("{site}, call {@calls[site]}: identifier {id} was given")
+  }
+
+  id
+}
+
+fn play(edit run: Run, steps: [Step]) -> Played {
+  var played = Played {}, last = 0
+  for step in steps {
+    site = step.site.name
+    for _ in 0..(step.logs_before else 0) { _ = played.take_id(edit run, "log", false) }
+
+    var holds = true
+    if step.use == :coin {
+      played.calls.increment(site)
+      played.used.push("{site}, call {played.calls[site]}: true was chosen")
+      holds = run.choose(site, [false, true]) == true
+    } else {
+      id = played.take_id(edit run, site, step.use != :ignored)
+      match step.use {
+        :ignored | :coin => continue
+        :is_exactly(number) => holds = id == number
+        :is_below(number) => holds = id < number
+        :is_below_last => holds = id < last
+        :is_odd => holds = id % 2 == 1
+        :logs_if_odd => if id % 2 == 1 { _ = played.take_id(edit run, "log", false) }
+        :stops_unless_conventional => if id != played.id_count { return played }
+      }
+
+      last = id
+    }
+
+    if not holds {
+      played.parts[if step.is_first_part { 0 } else { 1 }] = false
+    }
+  }
+
+  played
+}
+
+test "each cause is an answer that the test used, and a survey lists just the causes' sites" (
+  steps: Steps,
+  accepted_site: Site?,
+  seed: Int,
+) {
+  accepted: List<Text> = if accepted_site is some(site) { [site.name] } else { [] }
+  options = Options { runs: 300, seed, accepted, looks_for_needless: false }
+  surveyed = survey(options, run => play(edit run, steps).parts)
+
+  var blamed = Set.of(accepted)
+  for finding in surveyed.findings {
+    replayed = replay(finding.variations, run => play(edit run, steps))
+    expect replayed.parts != surveyed.result and not finding.was_cut_short
+    for cause in finding.causes { expect replayed.used.any(start => cause.starts_with(start)) }
+    expect not blamed_in(finding).any(site => blamed.has(site))
+    blamed.extend(blamed_in(finding))
+  }
+
+  expect surveyed.is_complete and surveyed.to_accept == blamed.keys()
+  expect check(
+    Options { ..options, accepted: surveyed.to_accept },
+    run => play(edit run, steps).parts,
+  ) == surveyed.result
 }

@@ -18,6 +18,11 @@ pub fn steady_in<R>(take verdict: Verdict<R>) -> Steady<R> {
 // The site of each of a finding's variations.
 pub fn sites_in(finding: Finding) -> List<Text> { finding.variations.map(varied => varied.site) }
 
+// The site that each of a finding's causes names, if no site's name has a comma.
+pub fn blamed_in(finding: Finding) -> List<Text> {
+  finding.causes.map(cause => "{cause.cut(',').0}")
+}
+
 // The site and number of each call that a finding varies.
 pub fn calls_in(finding: Finding) -> List<(Text, Int)> {
   finding.variations.map(varied => (varied.site, Int(varied.call)))
