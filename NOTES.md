@@ -14,11 +14,12 @@ None.
 8. Any legal order or choice can come up in a search, unless I made a false promise or my sort's rule has a cycle, or the run is past its limit of calls. But a stable collection keeps its old order after a change that only rearranges each item's printed characters, such as (1, 2) to (2, 1).
 9. A site that I accepted is never named in a finding, or listed as varied. It's never varied either, except by a survey that looks for needless names, which varies each one to see if it's needed.
 10. When I replay a finding, every site that I accepted gives its conventional answers. For an identifier, that means that the run's nth is n.
-11. Each finding of a survey reproduces by itself, with everything else conventional, and no two share a site.
+11. Each finding of a survey reproduces by itself, with everything else conventional, and no two share a cause's site. They may share a bystander's.
 12. If I accept just the list that a complete survey gave, my repeatable test is steady under otherwise equal options.
 13. When I replay a finding, every call that I accepted gives its conventional answer.
 14. No finding has a variation at a call that I accepted.
 15. A choice is none only if I gave no items, whatever my key does.
+16. A fully narrowed finding never blames a site for identifiers that my test doesn't use.
 
 ## Other rules
 - A stable collection is its site and its items in their given order. So the same items at another site, or given in another order, are another collection.
@@ -30,11 +31,13 @@ None.
 - A variation is made whole or not at all. If its swaps would leave the answer illegal, the answer stays conventional.
 - A swap's positions count from 0 in the conventional answer: the listing, the sorted list, the tied candidates, or the queue of unused identifiers.
 - Varying an identifier makes it trade places with a later one, so that later call gets the earlier number.
+- A varied identifier is a bystander if the test goes the same way when that call gets a spare number instead, the next one past all of the run's. That's tried with the later call getting its own number, the one passed on, and another spare. If the test can tell in any of those, the earlier call is blamed.
+- Telling takes up to five more runs for each identifier that's passed on. Like replays, they count toward no limit, and have no limit of calls.
 - The search jumps at most 2^30 identifiers ahead, so they fit in an i32 in any run that asks for fewer than 2^30.
 - Keys that are or hold a NaN sort last and tie with each other, and one is chosen only if every key is such.
 - `sorted_by` sorts by one reading of each key, and finds ties by another. That only shows if a key changes.
 - Beside a NaN, results are compared by their print. If what a Map or a Set holds prints its own commas, quotes or brackets, a change can be missed, or a sound test reported in spite of rule 7. The owner has settled for that.
-- A finding that reached `max_narrowing_runs` says so. It still reproduces, but may have more variations than it needs.
+- A finding that reached `max_narrowing_runs` says so. It still reproduces, but may have more variations than it needs, and it blames each varied call, even a bystander.
 - If the test fails during a replay, that failure is passed on, even if a variation went unused.
 - A variation prints as code, in which a site's name has an escape for anything that isn't printable ASCII.
 - A list that's too long is refused before any of its items are compared. That stops a whole search, even if only a varied run gets such a list.
@@ -48,4 +51,4 @@ None.
 - Accepting a site or a call doesn't change the random numbers that a seed gives the others, so long as the test makes the same calls.
 - Only a failure in a survey's very first run is passed on. One in a later conventional run makes it unrepeatable.
 - An incomplete survey has the findings that it came to first, which needn't be the ones that the test reaches first.
-- In the list to accept, one finding's sites are in the order of its variations.
+- In the list to accept, one finding's sites are in the order of its `causes`, which has one for each variation. A report prints a repeated cause once.

@@ -54,6 +54,8 @@ A stable listing's site names the collection, so use one name wherever it's list
 
 Items, results and failures have to be `Shown`, so that a report can name them. To call your code with no varying, pass it a `Run.conventional()`.
 
+**A report may name another call than the one that it varies.** A varied identifier trades places with a later one, so a later call can get its number. If that's all that matters, the later call is the *cause*, and the earlier is a *bystander*. The report gives the cause's site, call and number, as in "At payment, call 1: identifier 5 was given in place of 7", and the variations to replay still have the bystander. A finding whose narrowing was cut short just names the varied calls.
+
 ## Sorting by a comparison
 In `sorted_with`, `before(a, b)` says whether a has to come before b, and two items tie if it says the same both ways, so `<=` works too. It can be any rule that has no cycle, such as "divides" or "is needed by", since every pair is compared.
 
@@ -137,15 +139,15 @@ These names are needless: ["headers"]
 To accept from now on: ["order"]
 ```
 
-**Some accidents stay hidden until a fix,** even from a complete survey: a second accident at the same site, and one that needs an accepted site or another finding's site to vary too. So a fix may leave a name on the list, or add one. To see what a name hides, survey without it.
+**Some accidents stay hidden until a fix,** even from a complete survey: a second accident at the same site, and one that needs an accepted site or the site of another finding's cause to vary too. So a fix may leave a name on the list, or add one. To see what a name hides, survey without it.
 
 | A `Survey` has | Which is |
 |-|-|
 | `result` | The conventional result. |
-| `findings` | At most `max_findings`, in the order that the conventional run first reaches one of their sites. No two share a site. |
+| `findings` | At most `max_findings`, in the order that the conventional run first reaches one of their causes' sites. No two share a cause's site, but a bystander's is still searched, so they may share that. |
 | `is_complete` | Whether a further search of the remaining sites was steady. If not, raise `max_findings`. |
-| `needless` | Each accepted name that the test is steady without, once the findings' sites are accepted and the earlier needless names are dropped. A survey that's incomplete, or doesn't look for them, has none. |
-| `to_accept` | Your other names, and then the findings' sites, each once. |
+| `needless` | Each accepted name that the test is steady without, once the causes' sites are accepted and the earlier needless names are dropped. A survey that's incomplete, or doesn't look for them, has none. |
+| `to_accept` | Your other names, and then the sites of the findings' causes, each once. |
 
 A survey makes a whole search for each finding, one more to see if it's complete, and then one for each accepted name. Each has its own `runs` and `max_narrowing_runs`.
 
@@ -175,7 +177,7 @@ That call gets the conventional answer, and no finding names it. The site's othe
 
 - **If it takes an identifier,** the rules above for an accepted site's identifiers apply to it.
 - **If it lists a stable collection,** it hides the accidents in all listings of that collection, since they share one order. A varied run may already have reordered the collection at an earlier call. The order is kept, so your test sees it at the accepted call too, and shouldn't panic at it. That run is discarded, and made again with the collection conventional. Expect about twice as many runs, or more if varying changes which calls are made.
-- **A survey** keeps your accepted calls in all of its searches. It still sets each finding's whole sites aside, and `needless` and `to_accept` have only sites. So keep your `accepted_calls` when you paste its list.
+- **A survey** keeps your accepted calls in all of its searches. It still sets each cause's whole site aside, and `needless` and `to_accept` have only sites. So keep your `accepted_calls` when you paste its list.
 
 ## What's proved
 The proofs about items are for one record type, with an integer key and the comparisons in proved.stet. Other types, keys and comparisons are only tested, and that includes keys that are NaN. The proofs don't rule out a panic, or a call that never ends.
@@ -205,6 +207,7 @@ The rest is only tested:
 - that a choice is among the best by one reading of a key that changes
 - that `sorted_with` does answer a list that's within its limit or has the promise, and that a refusal comes at once and says why (test/refusal.sh)
 - that the search finds a dependence, and that a finding needs each of its variations
+- telling a cause from a bystander, so that a fully narrowed finding never blames identifiers that the test doesn't use
 - telling whether a result changed, which both the search and the check of a finding rely on. Beside a NaN, that can go wrong either way, as "Running a test" says
 - that `accepted` and `accepted_calls` reach each run and are matched exactly, that marked runs are discarded, and that the other sites and calls are still searched, even among many accepted identifiers and stable listings
 - the rest of what a survey gives: the order and limit of its findings, whether it's complete, its needless names, that only looking for those varies an accepted site, and that a test is steady with its list

@@ -1,4 +1,5 @@
 // Puts a variation into words.
+import ./ids { GivenId }
 import ./plan { Question }
 import ./variation { Swap, Variation }
 
@@ -7,10 +8,22 @@ pub fn explain(varied: Variation, question: Question, label_at: fn(Size) -> Text
   steps = traded_items(varied.swaps, label_at).map(((first, second)) => match question {
     :order(_) | :partial_order(_) => "{first} and {second} traded places"
     :choice(_) => "{second} was chosen in place of {first}"
-    :identifier(_) => "identifier {second} was given in place of {first}"
+    :identifier(_) => given_in_place(second, first)
   })
 
-  "{varied.site}, call {varied.call}: {steps.join(", then ")}"
+  at_call(varied.site, varied.call, steps.join(", then "))
+}
+
+// For a call that got an earlier one's number. If it was varied too, this is what `explain` says.
+pub fn explain_id(given: GivenId) -> Text {
+  replaced = if given.id == given.front { given.conventional } else { given.front }
+  at_call(given.site, given.call, given_in_place("{given.id}", "{replaced}"))
+}
+
+fn at_call(site: Str, call: Size, words: Str) -> Text { "{site}, call {call}: {words}" }
+
+fn given_in_place(id: Str, replaced: Str) -> Text {
+  "identifier {id} was given in place of {replaced}"
 }
 
 // Names the two items of each swap, which an earlier swap may have put there.

@@ -9,6 +9,10 @@ pub type Ids { pub readonly issued: Size = 0, moved: Map<Int, Int> = Map() }
     every other, other_id in @moved { position == other or id != other_id }
   }
 
+// The identifier that a call got. `front` is the one that was next in the queue, and `conventional`
+// is the one that would have been with no variations.
+pub data GivenId { site: Text, call: Size, id: Int, front: Int, conventional: Int }
+
 pub fn Ids.new() -> Ids { Ids {} }
 
 // Returns the identifier that's this far from the front of the queue.

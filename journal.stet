@@ -1,5 +1,6 @@
 // Counts a run's calls, asks its plan how to vary each one, and records the variations it makes.
 import ./explain { explain }
+import ./ids { GivenId }
 import ./plan { Plan, Question }
 import ./variation { Swap, Variation }
 
@@ -19,10 +20,10 @@ pub fn accepting(names: [Text], single_calls: [AcceptedCall]) -> Accepted {
   Frozen.of(SitesAndCalls { sites: Set.of(names), calls })
 }
 
-// Printing items is slow, so `explanations` is only filled in if `is_explaining`. Checking each
-// pair that a swap overturns is slow too, so a sort's promise of a weak order is trusted if it has
-// more than `checked_size` items. `shortest_trusted` is the size of the shortest such sort that was
-// varied. Only the first `call_limit` calls of the run can be varied.
+// Printing items is slow, so `explanations` and `given_ids` are only filled in if `is_explaining`.
+// Checking each pair that a swap overturns is slow too, so a sort's promise of a weak order is
+// trusted if it has more than `checked_size` items. `shortest_trusted` is the size of the shortest
+// such sort that was varied. Only the first `call_limit` calls of the run can be varied.
 //
 // `due_ids` has the conventional identifier for each accepted call that took one, and the run
 // `lost_an_id` if one of those had already been given out. `due_orders` has the first listing of
@@ -39,6 +40,7 @@ pub type Journal {
   call_counts: Map<Text, Size> = Map(),
   pub readonly variations: List<Variation> = [],
   pub readonly explanations: List<Text> = [],
+  pub readonly given_ids: List<GivenId> = [],
   pub readonly due_ids: List<Int> = [],
   pub readonly lost_an_id: Bool = false,
   pub readonly due_orders: Set<(Text, Size)> = Set(),
@@ -98,7 +100,11 @@ pub fn Journal.ask(
   swaps
 }
 
-pub fn Journal.record_id(edit self, site: Str, id: Int, conventional: Int) {
+pub fn Journal.record_id(edit self, site: Str, id: Int, front: Int, conventional: Int) {
+  if @is_explaining {
+    @given_ids.push(GivenId { site, call: @call_count(site), id, front, conventional })
+  }
+
   if not @accepts(site) and not @singles_out_latest(site) { return }
   @due_ids.push(conventional)
   if id != conventional { @lost_an_id = true }

@@ -80,7 +80,7 @@ fn restore_sites(edit best: List<Variation>, attempt: Attempt) {
   })
 }
 
-pub fn sites_of(variations: [Variation]) -> Set<Text> { Set.of(variations.map(each => each.site)) }
+fn sites_of(variations: [Variation]) -> Set<Text> { Set.of(variations.map(each => each.site)) }
 
 fn restore_calls(edit best: List<Variation>, attempt: Attempt) {
   _ = needed_parts(copy best, rest => adopt(edit best, rest, attempt))

@@ -293,8 +293,9 @@ pub fn Run.fresh_id(edit self, site: Str) -> Int {
     swaps => { swaps is [Swap { first: 0, .. }] },
   )
 
+  front = @ids.peek(0)
   id = @ids.issue(moved_to_front(swaps))
-  @journal.record_id(site, id, @ids.issued)
+  @journal.record_id(site, id, front, @ids.issued)
   id
 }
 

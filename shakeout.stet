@@ -5,8 +5,9 @@ pub module
 
 part survey
 
+import ./blame { blame, varied_calls }
 import ./journal as journals { Accepted, Journal, accepting }
-import ./narrow { OutOfRuns, narrow, sites_of }
+import ./narrow { OutOfRuns, narrow }
 import ./plan { follow }
 import ./retry { until_unspoiled }
 import ./run as runs
@@ -43,7 +44,8 @@ pub data Steady<R> { result: R, varied_sites: List<Text> }
 
 // Variations that change a test's result, and what the test did without them and with them. Each
 // of them is needed, unless `was_cut_short` says that narrowing reached `max_narrowing_runs`.
-// `causes` has each one in words.
+// `causes` has each one in words. If varying an identifier only matters through the number that a
+// later call gets, its cause names that call, so two variations can have the same cause.
 pub data Finding {
   causes: List<Text>,
   conventional: Text,
@@ -55,7 +57,7 @@ pub data Finding {
 Finding is Shown {
   fn text(self) -> Text {
     var lines: List<Text> = ["The result depends on behavior that isn't promised."]
-    for cause in @causes { lines.push("  At {cause}.") }
+    for cause in Set.of(@causes) { lines.push("  At {cause}.") }
     if @was_cut_short {
       lines.push("Narrowing stopped at max_narrowing_runs, so some of that may not matter.")
     }
@@ -99,13 +101,16 @@ pub fn investigate<R: Equal + Shown + Owned, E: Shown>(
   conventional = test_case(edit first_run)
   match find_accident(options, conventional, test_case) {
     :steady(varied_sites) => :steady(Steady { result: conventional, varied_sites })
-    :depends(finding) => :depends(finding)
+    :depends(accident) => :depends(accident.finding)
     :unrepeatable => :unrepeatable
   }
 }
 
 // A verdict without the result, which can't always be copied. A steady one has the varied sites.
-type Outcome = steady(List<Text>) | depends(Finding) | unrepeatable
+type Outcome = steady(List<Text>) | depends(Accident) | unrepeatable
+
+// A finding, and the sites of its causes, each once.
+type Accident { finding: Finding, sites: List<Text> }
 
 // One whole search, given the test's conventional result.
 fn find_accident<R: Equal + Shown + Owned, E: Shown>(
@@ -151,9 +156,27 @@ fn find_accident<R: Equal + Shown + Owned, E: Shown>(
     }
 
     careful = run_with_care(found, checked_size, accepted, conventional, test_case)
-    if confirm(found, was_cut_short, conventional, careful) is some(finding) {
+    if confirmed_change(found, careful) is some(varied) {
+      causes = if was_cut_short {
+        varied_calls(careful.journal)
+      } else {
+        blame(careful, tried => {
+          journal =
+            Journal(follow(tried), accepted, is_explaining: true, checked_size: checked_size)
+          run_trial(journal, conventional, test_case)
+        })
+      }
+
       if not is_repeatable(found, checked_size, conventional, test_case) { break }
-      return :depends(finding)
+      finding = Finding {
+        causes: causes.map(cause => cause.text),
+        conventional: "returned {conventional}",
+        varied,
+        variations: found,
+        was_cut_short,
+      }
+
+      return :depends(Accident { finding, sites: Set.of(causes.map(cause => cause.site)).keys() })
     }
 
     larger_size = careful.journal.checked_size
@@ -203,19 +226,11 @@ fn unsorts<R: Equal + Shown + Owned, E: Shown>(
   fits == [true, false]
 }
 
-// Returns a finding only if a trial of these variations made them all, changed the result, and left
-// the accepted calls their conventional answers.
-fn confirm<R: Shown>(
-  variations: [Variation],
-  was_cut_short: Bool,
-  conventional: R,
-  trial: Trial,
-) -> Finding? {
-  varied = try trial.change
+// Returns how a trial of these variations changed the result, but only if it made them all, and
+// left the accepted calls their conventional answers.
+fn confirmed_change(variations: [Variation], trial: Trial) -> Text? {
   if variations.is_empty() or trial.journal.variations != variations { return none }
-  if trial.journal.is_spoiled() { return none }
-  causes = trial.journal.explanations
-  Finding { causes, conventional: "returned {conventional}", varied, variations, was_cut_short }
+  if trial.journal.is_spoiled() { none } else { trial.change }
 }
 
 // A result that changes at random gets through this many runs each way at most one time in 4^10,

@@ -3,10 +3,11 @@
 part of shakeout
 
 // `result` is the conventional one. The findings are in the order that the conventional run reaches
-// their sites, and no two share a site. It `is_complete` if the remaining sites were steady.
+// their causes' sites, and no two blame the same site. It `is_complete` if the remaining sites were
+// steady.
 //
 // `needless` has the accepted names that the test is steady without, which only a complete survey
-// that looks for them can tell. `to_accept` has the other accepted names, and then the findings'
+// that looks for them can tell. `to_accept` has the other accepted names, and then the causes'
 // sites.
 pub data Survey<R> {
   result: R,
@@ -42,55 +43,54 @@ pub fn survey<R: Equal + Shown + Owned, E: Shown>(
   conventional = test_case(edit first_run)
 
   given = Set.of(options.accepted).keys()
-  var accepted = copy given, findings = List<Finding>(), is_complete = true
-  while finding_beyond(accepted, options, conventional, test_case) is some(finding) {
-    if findings.size == options.max_findings {
+  var accepted = copy given, accidents = List<Accident>(), is_complete = true
+  while accident_beyond(accepted, options, conventional, test_case) is some(accident) {
+    if accidents.size == options.max_findings {
       is_complete = false
       break
     }
 
-    accepted.append(sites_in(finding))
-    findings.push(finding)
+    accepted.append(accident.sites)
+    accidents.push(accident)
   }
 
-  sort_by_first_site(edit findings, runs.finish(first_run).sites())
+  sort_by_first_site(edit accidents, runs.finish(first_run).sites())
 
   // Each name is tried without the needless ones before it, since two may each hide one accident.
-  var to_accept = given + findings.flat_map(sites_in), needless = List<Text>()
+  var to_accept = given + accidents.flat_map(accident => accident.sites), needless = List<Text>()
   if is_complete and options.looks_for_needless {
     for name in given {
       others = to_accept.filter(other => other != name)
-      if finding_beyond(others, options, conventional, test_case) is none {
+      if accident_beyond(others, options, conventional, test_case) is none {
         needless.push(name)
         to_accept = others
       }
     }
   }
 
+  findings = accidents.map(accident => accident.finding)
   Survey { result: conventional, findings, is_complete, needless, to_accept }
 }
 
 // Makes just the search that `check` would with these sites accepted. Nothing carries over from an
 // earlier one, or a list that's steady here might not be for `check`.
-fn finding_beyond<R: Equal + Shown + Owned, E: Shown>(
+fn accident_beyond<R: Equal + Shown + Owned, E: Shown>(
   accepted: [Text],
   options: Options,
   conventional: R,
   test_case: fn(edit Run) -> R fails E,
-) -> Finding? {
+) -> Accident? {
   match find_accident(Options { ..options, accepted }, conventional, test_case) {
     :steady(_) => none
-    :depends(finding) => finding
+    :depends(accident) => accident
     :unrepeatable => fail Unrepeatable {}
   }
 }
 
-fn sites_in(finding: Finding) -> List<Text> { sites_of(finding.variations).keys() }
-
-// A finding goes last if none of its sites was reached, which takes a test that keeps state.
-fn sort_by_first_site(edit findings: [Finding], reached: [Text]) {
-  findings.sort_by(finding => {
-    sites = sites_of(finding.variations)
+// An accident goes last if none of its sites was reached, which takes a test that keeps state.
+fn sort_by_first_site(edit accidents: [Accident], reached: [Text]) {
+  accidents.sort_by(accident => {
+    sites = Set.of(accident.sites)
     reached.find_where(site => sites.has(site)) else reached.size
   })
 }

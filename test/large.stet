@@ -84,6 +84,16 @@ fn expect_one_call_among_rows() {
   }
 }
 
+// Any of the unused identifiers can pass its number on to the payment.
+fn expect_cause_behind_logs() {
+  surveyed = shakeout.survey(Options { runs: 300, accepted: ["order"] }, run => {
+    for _ in 0..call_count { _ = run.fresh_id("log") }
+    run.fresh_id("order") < run.fresh_id("payment")
+  })
+
+  if surveyed.to_accept != ["order", "payment"] { fail Unexpected { got: "{surveyed}" } }
+}
+
 // The NaN makes the first promise false, but the second is true.
 fn expect_fast_beside_nan(site: Str, options: Options) {
   totals = shakeout.check(options, run => {
@@ -123,6 +133,7 @@ fn main() {
   }
 
   expect_one_call_among_rows()
+  expect_cause_behind_logs()
   expect_fast_beside_nan("scores", Options {})
   expect_fast_beside_nan("rows", Options {})
   expect_fast_beside_nan("rows", Options { runs: 10, max_narrowing_runs: 0 })

@@ -1,6 +1,6 @@
 // Identifiers whose variation only matters through the number that a later call gets.
 import shakeout { Options, Run, check, investigate, replay, survey }
-import ./helpers { blamed_in, finding_in, trade }
+import ./helpers { blamed_in, finding_in, sites_in, trade }
 
 fn is_order_first(edit run: Run) -> Bool {
   for _ in 0..5 { _ = run.fresh_id("log") }
@@ -34,6 +34,60 @@ test "one variation is blamed on whichever call's number matters" {
   [finding] = surveyed.findings else panic("got {surveyed}")
   expect finding.variations == [trade("a", 0, 1)] and surveyed.to_accept == [site]
   expect replay(finding.variations, two_ids) == (2, 1)
+}
+
+test "a survey goes on searching a bystander's site, and orders its findings by their causes" {
+  surveyed = survey(Options { runs: 2000 }, run => {
+    _ = run.fresh_id("log")
+    order = run.listing("middle", [1, 2])
+    (run.fresh_id("b") == 1, run.fresh_id("c") == 1, order)
+  })
+
+  expect surveyed.is_complete and surveyed.to_accept == ["middle", "b", "c"]
+  expect surveyed.findings.map(sites_in) == [["middle"], ["log"], ["log"]]
+}
+
+test "a bystander's site can have an accident of its own" {
+  surveyed = survey(Options { runs: 2000 }, run => {
+    (a, b) = two_ids(edit run)
+    (a < 1000, b == 1)
+  })
+
+  expect surveyed.findings.map(finding => finding.causes) == [
+    ["a, call 1: identifier 1000 was given in place of 1"],
+    ["b, call 1: identifier 1 was given in place of 2"],
+  ]
+}
+
+test "an earlier call is still blamed if its own number matters too" {
+  rule = each(0..4)
+  finding = finding_in(investigate(Options { runs: 2000 }, run => {
+    (a, b) = two_ids(edit run)
+    [a < b, a == b + 1, a == 2 or b == 1, a % 2 == 0 or b == 1][rule]
+  }))
+
+  expect finding.causes == ["a, call 1: identifier 2 was given in place of 1"]
+}
+
+test "a later call that's thrown away isn't blamed for the number that it got" {
+  finding = finding_in(investigate(run => {
+    (a, _) = two_ids(edit run)
+    a != 1 and run.choose("behind", [false, true]) == true
+  }))
+
+  expect blamed_in(finding) == ["a", "behind"]
+}
+
+test "a cause that two variations share is printed once" {
+  finding = finding_in(investigate(Options { runs: 2000, accepted: ["kept"] }, run => {
+    first = run.fresh_id("a")
+    _ = run.fresh_id("kept")
+    run.fresh_id("a") == 1 and first != 3
+  }))
+
+  expect finding.variations == [trade("a", 0, 3), trade("a", 0, 1, call: 2)]
+  expect "{finding}".lines().filter(line => line.starts_with("  At"))
+    == ["  At a, call 2: identifier 1 was given in place of 3."]
 }
 
 // A generated test takes these steps. Each part of its result says whether all of that part's

@@ -1,5 +1,5 @@
 import shakeout { Options, Run, Survey, Unrepeatable, check, replay, survey }
-import ./helpers { sites_in, three_accidents }
+import ./helpers { blamed_in, sites_in, three_accidents }
 
 fn found_sites<R>(surveyed: Survey<R>) -> List<List<Text>> { surveyed.findings.map(sites_in) }
 
@@ -222,8 +222,9 @@ test "each finding reproduces by itself, and leaves the accepted sites conventio
     replayed = replay(finding.variations, run => play(edit run, calls))
     expect replayed.parts != surveyed.result and finding.varied == "returned {replayed.parts}"
     expect not accepted.any(site => replayed.unusual_sites.has(site))
-    expect not sites_in(finding).any(site => taken.has(site))
-    taken.extend(sites_in(finding))
+    expect not blamed_in(finding).any(site => taken.has(site))
+    expect not sites_in(finding).any(site => accepted.has(site))
+    taken.extend(blamed_in(finding))
   }
 }
 
