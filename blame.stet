@@ -49,14 +49,15 @@ fn later_cause(varied: Variation, found: Trial, attempt: Attempt) -> GivenId? {
   restoring = variations.filter(other => other != varied)
   restored = attempt(restoring)
 
-  // The earlier call's number may matter too, which only shows once the later call has another.
+  // The earlier call's number may matter too, which only shows once the later call has another. If
+  // that spoils the run, it shows nothing, since an accepted call can't be made to get the same.
   diverting = giving(spare_after(ids), later, ids, variations)
   diverted = attempt(diverting)
 
   spare = spare_after(ids + restored.journal.given_ids + diverted.journal.given_ids)
   is_bystander = can_stand_in(spare, earlier, restoring, restored, attempt)
     and can_stand_in(spare, earlier, variations, found, attempt)
-    and can_stand_in(spare, earlier, diverting, diverted, attempt)
+    and (diverted.journal.is_spoiled() or can_stand_in(spare, earlier, diverting, diverted, attempt))
   if is_bystander { later } else { none }
 }
 

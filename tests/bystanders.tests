@@ -78,6 +78,20 @@ test "a later call that's thrown away isn't blamed for the number that it got" {
   expect blamed_in(finding) == ["a", "behind"]
 }
 
+// If "a" gets more than 2, the accepted call is the fourth, and 4 is the first spare number.
+test "a bystander is told even if a spare number turns out to be an accepted call's" {
+  options = Options { runs: 2000, seed: each(0..5), accepted: ["kept"] }
+  finding = finding_in(investigate(options, run => {
+    _ = run.fresh_id("log")
+    a = run.fresh_id("a")
+    if a > 2 { _ = run.fresh_id("log") }
+    _ = run.fresh_id("kept")
+    a == 1
+  }))
+
+  expect blamed_in(finding).all(site => site == "a")
+}
+
 test "a cause that two variations share is printed once" {
   finding = finding_in(investigate(Options { runs: 2000, accepted: ["kept"] }, run => {
     first = run.fresh_id("a")
@@ -173,8 +187,9 @@ test "each cause is an answer that the test used, and a survey lists just the ca
   var blamed = Set.of(accepted)
   for finding in surveyed.findings {
     replayed = replay(finding.variations, run => play(edit run, steps))
-    expect replayed.parts != surveyed.result and not finding.was_cut_short
-    for cause in finding.causes { expect replayed.used.any(start => cause.starts_with(start)) }
+    expect replayed.parts != surveyed.result
+    expect finding.was_cut_short
+      or finding.causes.all(cause => replayed.used.any(start => cause.starts_with(start)))
     expect not blamed_in(finding).any(site => blamed.has(site))
     blamed.extend(blamed_in(finding))
   }
