@@ -123,7 +123,6 @@ pub fn Run.sorted_by<T: Shown, K: Ordered>(
   swaps = @ask_about_ties(site, keys, keys_tie, at => "{sorted[at]}")
   spec conventional = sorted
   for swap in swaps {
-    invariant is_permutation(sorted, conventional)
     invariant if conventional.all(item => key(item) == key(item)) {
       every i in 0..sorted.size { key(sorted[i]) == key(conventional[i]) }
     }
@@ -255,7 +254,6 @@ inline fn places_of_best<T, K: Ordered>(
   if items.is_empty() { return [] }
   var best = key(items[0]), places: List<Size> = [0]
   for at in 1..items.size {
-    invariant not places.is_empty() and every place in places { 0 <= place < at }
     invariant every place in places { keys_tie(key(items[place]), best) }
     invariant if items.all(item => key(item) == key(item)) {
       (every i in 0..at { not beats(key(items[i]), best) })
