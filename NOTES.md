@@ -1,7 +1,7 @@
 # Notes
 
 ## Open questions about the spec
-None.
+- Should the limit of calls outrank rule 8? A call that's only reached past the limit is never varied, so not every legal answer can come up there. The two can't both hold, so for now the limit is an exception to that rule.
 
 ## Rules that must always hold
 1. A listing has exactly the items that I gave it.
@@ -44,7 +44,7 @@ None.
 - A refused sort needn't show its site and sizes in an optimized build.
 - If a comparison has a cycle, no order is sorted. The answer still has exactly its items, and only ties are varied.
 - A replay compares each pair that a variation of `sorted_with` overturns, however long the list is. So it's slow for a large finding that was cut short.
-- If a change turns out to come from unsorting a list whose promise is false, the search starts again, with new `runs` and `max_narrowing_runs`. It then compares those pairs in every promised sort of up to 256 items, or up to at most twice that list's size. A longer false promise can make it start again once more.
+- If a change turns out to come from unsorting a list whose promise is false, the search starts again, with new `runs` and `max_narrowing_runs`. It then compares those pairs in every promised sort of up to 256 items, or up to at most twice that list's size. Each longer false promise can make it start again too.
 - A run that gives the identifier of an accepted site or call to another call is no grounds for a finding. The accepted one gets an earlier number that's still unused.
 - Nor is a run in which an accepted call lists a stable collection that's already varied, and which keeps that order. So accepting any listing of a stable collection accepts them all.
 - Such a run is made again without the variations that could do that, and only the last try counts toward the varied sites. Those repeats come on top of `runs`, but count toward `max_narrowing_runs`.

@@ -57,7 +57,8 @@ fn later_cause(varied: Variation, found: Trial, attempt: Attempt) -> GivenId? {
   spare = spare_after(ids + restored.journal.given_ids + diverted.journal.given_ids)
   is_bystander = can_stand_in(spare, earlier, restoring, restored, attempt)
     and can_stand_in(spare, earlier, variations, found, attempt)
-    and (diverted.journal.is_spoiled() or can_stand_in(spare, earlier, diverting, diverted, attempt))
+    and (diverted.journal.is_spoiled()
+      or can_stand_in(spare, earlier, diverting, diverted, attempt))
   if is_bystander { later } else { none }
 }
 

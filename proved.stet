@@ -133,6 +133,8 @@ pub fn choices_by_changing_key(
   take readings: List<Int>,
 ) -> (Player?, Player?) {
   claim (result.0 is none) == players.is_empty() and (result.1 is none) == players.is_empty()
+  claim if result.0 is some(least) { players.has(least) }
+  claim if result.1 is some(most) { players.has(most) }
 
   var rest = take readings
   least = run.min_by(site, players, _ => rest.pop() else 0)
