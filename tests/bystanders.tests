@@ -22,6 +22,22 @@ test "a report names the later call, and the number that it got" {
   expect finding.causes == ["payment, call 1: identifier {varied.call} was given in place of 7"]
 }
 
+fn is_first_after_log(edit run: Run) -> Bool {
+  _ = run.fresh_id("log")
+  run.fresh_id("b") == 1
+}
+
+test "a bystander is only blamed if narrowing is cut short" {
+  options = Options { runs: 2000 }
+  narrowed = finding_in(investigate(options, is_first_after_log))
+  expect narrowed.causes == ["b, call 1: identifier 1 was given in place of 2"]
+  expect sites_in(narrowed) == ["log"]
+
+  hurried =
+    finding_in(investigate(Options { ..options, max_narrowing_runs: 0 }, is_first_after_log))
+  expect hurried.was_cut_short and blamed_in(hurried).has("log")
+}
+
 fn two_ids(edit run: Run) -> (Int, Int) { (run.fresh_id("a"), run.fresh_id("b")) }
 
 test "one variation is blamed on whichever call's number matters" {

@@ -104,6 +104,12 @@ test "no call is blamed for taking an accepted call's identifier" {
   expect check(accepting("rows", [2], seed: each(0..20)), run => two_rows(edit run).1) == 2
 }
 
+test "two identifiers can't trade places if either call is accepted" {
+  options = Options { ..accepting("rows", [each(1, 2)]), runs: 2000 }
+  steady = steady_in(investigate(options, run => two_rows(edit run).1 == 1))
+  expect not steady.result and steady.varied_sites == ["rows"]
+}
+
 test "a finding leaves an accepted call its identifier" {
   finding = finding_in(investigate(accepting("rows", [2], seed: each(0..20)), run => {
     (first, second) = two_rows(edit run)

@@ -1,6 +1,6 @@
 // Tests that go on asking until they get the answer that they want.
 import shakeout { Options, Run, check, investigate, replay, survey }
-import ./helpers { calls_in, finding_in, steady_in, trade }
+import ./helpers { calls_at, calls_in, finding_in, steady_in, trade }
 
 // Returns how many choices it took. It panics where a real loop would fill the memory.
 fn connect(edit run: Run) -> Int {
@@ -30,6 +30,17 @@ test "relying on the first try is narrowed to one retry" {
 test "relying on three tries is narrowed to three retries" {
   finding = finding_in(investigate(run => connect(edit run) <= 3))
   expect calls_in(finding) == [("server", 1), ("server", 2), ("server", 3)]
+}
+
+test "an accepted call ends a retry loop in every run" {
+  var most_choices = 0
+  steady = steady_in(investigate(Options { accepted_calls: calls_at("server", [3]) }, run => {
+    count = connect(edit run)
+    most_choices = max(most_choices, count)
+    count <= 3
+  }))
+
+  expect steady.result and steady.varied_sites == ["server"] and most_choices == 3
 }
 
 type Kind = listing | stable_listing | sorted_by | sorted_with | promised_sort | choose | min_by

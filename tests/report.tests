@@ -28,6 +28,16 @@ fn causes(test_case: fn(edit Run) -> Text) -> List<Text> {
   finding_in(investigate(test_case)).causes
 }
 
+test "a call with no items still has a number" {
+  nothing = List<Int>()
+  expect causes(run => {
+    _ = run.listing("a", nothing)
+    _ = run.choose("a", nothing)
+    _ = run.min_by("a", nothing, n => n)
+    "{run.listing("a", [1, 2])[0]}"
+  }) == ["a, call 4: 1 and 2 traded places"]
+}
+
 test "a later swap names the items that an earlier one moved" {
   expect causes(run => "{run.listing("a", names) == ["bo", "cy", "ann"]}")
     == ["a, call 1: ann and bo traded places, then ann and cy traded places"]

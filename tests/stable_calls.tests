@@ -53,6 +53,18 @@ test "another stable collection at the site is still searched" {
   expect calls_in(finding) == [("map", 3)]
 }
 
+fn two_key_lists(edit run: Run, last_key: Int) -> (List<Int>, List<Int>) {
+  (run.stable_listing("map", [12, 13]), run.stable_listing("map", [21, last_key]))
+}
+
+test "accepting a stable listing hides another just if their items print the same characters" {
+  steady = steady_in(investigate(accepting([1]), run => two_key_lists(edit run, 31)))
+  expect steady.varied_sites.is_empty()
+
+  finding = finding_in(investigate(accepting([1]), run => two_key_lists(edit run, 32)))
+  expect finding.causes == ["map, call 2: 21 and 32 traded places"]
+}
+
 test "a stable collection can vary in a run where no accepted call lists it" {
   finding = finding_in(investigate(accepting([2]), run => {
     if run.stable_listing("map", [1, 2])[0] == 2 { 0 } else { run.stable_listing("map", [1, 2])[0] }

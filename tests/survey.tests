@@ -27,6 +27,25 @@ test "needless names are listed once, and left out of the list to accept" {
   expect surveyed.to_accept == ["server", "headers", "order"]
 }
 
+// Returns a survey of a steady test that accepts two unreached names, and how many runs it made.
+fn survey_of_sum(looks_for_needless: Bool) -> (Survey<Int>, Int) {
+  var count = 0
+  surveyed = survey(Options { runs: 7, accepted: ["x", "y", "x"], looks_for_needless }, run => {
+    count += 1
+    run.listing("a", [1, 2, 3]).sum()
+  })
+
+  (surveyed, count)
+}
+
+test "looking for needless names takes one more search for each different name" {
+  (looking, looking_count) = survey_of_sum(looks_for_needless: true)
+  expect looking_count == 25 and looking.needless == ["x", "y"] and looking.to_accept.is_empty()
+
+  (plain, plain_count) = survey_of_sum(looks_for_needless: false)
+  expect plain_count == 9 and plain.to_accept == ["x", "y"]
+}
+
 test "an incomplete survey calls no name needless" {
   surveyed =
     survey(Options { accepted: ["sum", "server", "sum"], max_findings: 1 }, three_accidents)
