@@ -29,7 +29,7 @@ pub fn blame(found: Trial, attempt: Attempt) -> List<Cause> {
   var causes = varied_calls(found.journal)
   for at, varied in found.journal.variations {
     if later_cause(varied, found, attempt) is some(later) {
-      causes[at] = Cause { site: later.site, text: explain_id(later) }
+      causes[at] = Cause { site: later.taker.site, text: explain_id(later) }
     }
   }
 
@@ -43,7 +43,8 @@ pub fn blame(found: Trial, attempt: Attempt) -> List<Cause> {
 fn later_cause(varied: Variation, found: Trial, attempt: Attempt) -> GivenId? {
   variations = found.journal.variations
   ids = found.journal.given_ids
-  earlier = try ids.first_where(given => given.site == varied.site and given.call == varied.call)
+  varied_call = varied.site_call()
+  earlier = try ids.first_where(given => given.taker == varied_call)
   later = try ids.first_where(given => given.id == earlier.front)
 
   restoring = variations.filter(other => other != varied)
@@ -91,11 +92,11 @@ fn giving(spare: Int, call: GivenId, ids: [GivenId], variations: [Variation]) ->
   jumps = swaps_for(numbers + unused).filter_map(swap => {
     given = try ids.get(swap.first - 1)
     swaps: List<Swap> = [Swap { first: 0, second: swap.second - swap.first }]
-    Variation { site: given.site, call: given.call, swaps }
+    Variation { site: given.taker.site, call: given.taker.call, swaps }
   })
 
-  id_calls = Set.of(ids.map(given => (given.site, given.call)))
-  variations.filter(each => not id_calls.has((each.site, each.call))) + jumps
+  id_calls = Set.of(ids.map(given => given.taker))
+  variations.filter(each => not id_calls.has(each.site_call())) + jumps
 }
 
 // The numbers that were given out, with a spare one for this call.

@@ -1,6 +1,7 @@
 // Puts a variation into words.
 import ./ids { GivenId }
 import ./plan { Question }
+import ./site_call { SiteCall }
 import ./variation { Swap, Variation }
 
 // `label_at` names the item at a position of the conventional answer.
@@ -11,16 +12,16 @@ pub fn explain(varied: Variation, question: Question, label_at: fn(Size) -> Text
     :identifier(_) => given_in_place(second, first)
   })
 
-  at_call(varied.site, varied.call, steps.join(", then "))
+  at_call(varied.site_call(), steps.join(", then "))
 }
 
 // For a call that got an earlier one's number. If it was varied too, this is what `explain` says.
 pub fn explain_id(given: GivenId) -> Text {
   replaced = if given.id == given.front { given.conventional } else { given.front }
-  at_call(given.site, given.call, given_in_place("{given.id}", "{replaced}"))
+  at_call(given.taker, given_in_place("{given.id}", "{replaced}"))
 }
 
-fn at_call(site: Str, call: Size, words: Str) -> Text { "{site}, call {call}: {words}" }
+fn at_call(at: SiteCall, words: Str) -> Text { "{at.site}, call {at.call}: {words}" }
 
 fn given_in_place(id: Str, replaced: Str) -> Text {
   "identifier {id} was given in place of {replaced}"

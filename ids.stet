@@ -1,5 +1,6 @@
 // Hands out fresh identifiers from an endless queue, which starts as 1, 2, 3 and so on. The only
 // way to vary them is for two in the queue to trade places, so none can come out twice.
+import ./site_call { SiteCall }
 
 // A position in the queue is the identifier that started there. `moved` has the positions that now
 // hold another, which is always one that started nearer the front.
@@ -11,7 +12,7 @@ pub type Ids { pub readonly issued: Size = 0, moved: Map<Int, Int> = Map() }
 
 // The identifier that a call got. `front` is the one that was next in the queue, and `conventional`
 // is the one that would have been with no variations.
-pub data GivenId { site: Text, call: Size, id: Int, front: Int, conventional: Int }
+pub data GivenId { taker: SiteCall, id: Int, front: Int, conventional: Int }
 
 pub fn Ids.new() -> Ids { Ids {} }
 

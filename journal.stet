@@ -2,10 +2,8 @@
 import ./explain { explain }
 import ./ids { GivenId }
 import ./plan { Plan, Question }
+import ./site_call { SiteCall }
 import ./variation { Swap, Variation }
-
-// One call at a site, as a report names it. It's whichever call has that number in the run at hand.
-pub data AcceptedCall { site: Text, call: Int } where call >= 1
 
 // The sites and single calls that are never varied. All the runs of a search share them. It's none
 // if there aren't any, which saves a lookup in each call.
@@ -13,7 +11,7 @@ pub type Accepted = Frozen<SitesAndCalls>?
 
 pub type SitesAndCalls { sites: Set<Text>, calls: Map<Text, Set<Int>> }
 
-pub fn accepting(names: [Text], single_calls: [AcceptedCall]) -> Accepted {
+pub fn accepting(names: [Text], single_calls: [SiteCall]) -> Accepted {
   if names.is_empty() and single_calls.is_empty() { return none }
   var calls = Map<Text, Set<Int>>()
   for each in single_calls { calls.get_or_insert(each.site, Set()).add(each.call) }
@@ -43,7 +41,7 @@ pub type Journal {
   pub readonly given_ids: List<GivenId> = [],
   pub readonly due_ids: List<Int> = [],
   pub readonly lost_an_id: Bool = false,
-  pub readonly due_orders: Set<(Text, Size)> = Set(),
+  pub readonly due_orders: Set<SiteCall> = Set(),
   pub readonly lost_an_order: Bool = false,
 }
   claim every varied in @variations { not @accepts_call(varied.site, varied.call) }
@@ -102,7 +100,8 @@ pub fn Journal.ask(
 
 pub fn Journal.record_id(edit self, site: Str, id: Int, front: Int, conventional: Int) {
   if @is_explaining {
-    @given_ids.push(GivenId { site, call: @call_count(site), id, front, conventional })
+    taker = SiteCall { site, call: @call_count(site) }
+    @given_ids.push(GivenId { taker, id, front, conventional })
   }
 
   if not @accepts(site) and not @singles_out_latest(site) { return }
@@ -118,7 +117,7 @@ pub fn Journal.record_trusted(edit self, size: Size) {
 pub fn Journal.record_repeat(edit self, site: Str, first_call: Size, is_varied: Bool) {
   _ = @count_call(site)
   if not @singles_out_latest(site) { return }
-  @due_orders.add((site, first_call))
+  @due_orders.add(SiteCall { site, call: first_call })
   if is_varied { @lost_an_order = true }
 }
 

@@ -6,6 +6,7 @@ import ./parts { needed_parts }
 import ./plan { Plan, follow }
 import ./reorder { simplify_swaps }
 import ./search { search }
+import ./site_call { SiteCall }
 import ./variation { Swap, Variation }
 
 // Narrowing has used all the runs that it was allowed.
@@ -48,7 +49,8 @@ fn simplify(edit best: List<Variation>, attempt: Attempt) {
     before = complexity(best)
     was_one_call = best.size == 1
     for varied in copy best {
-      simplify_swaps(varied.swaps, swaps => adopt(edit best, amended(best, varied, swaps), attempt))
+      call = varied.site_call()
+      simplify_swaps(varied.swaps, swaps => adopt(edit best, amended(best, call, swaps), attempt))
     }
 
     if was_one_call and complexity(best).0 == 1 { return }
@@ -63,10 +65,10 @@ fn complexity(variations: [Variation]) -> (Int, Int) {
   (swaps.size, swaps.sum(swap => swap.second - swap.first))
 }
 
-// Returns the variations, with other swaps for the call that `varied` is about.
-fn amended(variations: [Variation], varied: Variation, swaps: [Swap]) -> List<Variation> {
+// Returns the variations, with other swaps for one call.
+fn amended(variations: [Variation], call: SiteCall, swaps: [Swap]) -> List<Variation> {
   variations.filter_map(each => {
-    if each.site != varied.site or each.call != varied.call { return each }
+    if each.site_call() != call { return each }
     if swaps.is_empty() { none } else { Variation { ..each, swaps } }
   })
 }

@@ -1,6 +1,7 @@
 // A plan proposes the swaps for each answer of a run. Nothing here has to be trusted, since a Run
 // makes only the swaps that keep its answer legal.
 import random
+import ./site_call { SiteCall }
 import ./variation { Swap, Variation, swaps_for }
 
 // Identifiers jump ahead by at most 2^30, so that they still fit in an i32 as real ones often do.
@@ -16,23 +17,23 @@ pub type Question =
   | identifier(Size)
 
 pub type Plan =
-  | following(Map<(Text, Size), List<Swap>>)
+  | following(Map<SiteCall, List<Swap>>)
   | reversing
   | shuffling(random.Rng)
   | only_at(Set<Text>, Plan)
-  | sparing(Set<Int>, Plan)             // No identifier jumps ahead to one of these.
-  | except_at(Set<(Text, Size)>, Plan)  // These calls are left conventional.
+  | sparing(Set<Int>, Plan)         // No identifier jumps ahead to one of these.
+  | except_at(Set<SiteCall>, Plan)  // These calls are left conventional.
 
 // Proposes these variations, and leaves every other answer conventional.
 pub fn follow(variations: [Variation]) -> Plan {
-  :following(Map.of(variations, each => ((each.site, each.call), each.swaps)))
+  :following(Map.of(variations, each => (each.site_call(), each.swaps)))
 }
 
 pub fn Plan.propose(edit self, site: Str, call: Size, question: Question) -> List<Swap> {
   claim if (old self).is_conventional() { result.is_empty() and @is_conventional() }
 
   match edit self {
-    :following(swaps_by_call) => swaps_by_call.swap_remove((site, call)) else []
+    :following(swaps_by_call) => swaps_by_call.swap_remove(SiteCall { site, call }) else []
     :reversing => reversal(question)
     :shuffling(rng) => shuffle(question, edit rng)
     :only_at(sites, plan) => if sites.has(site) { plan.propose(site, call, question) } else { [] }
@@ -43,7 +44,7 @@ pub fn Plan.propose(edit self, site: Str, call: Size, question: Question) -> Lis
     }
     :except_at(calls, plan) => {
       swaps = plan.propose(site, call, question)
-      if calls.has((site, call)) { [] } else { swaps }
+      if calls.has(SiteCall { site, call }) { [] } else { swaps }
     }
   }
 }

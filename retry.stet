@@ -3,6 +3,7 @@
 // so skipping those would leave nothing searched.
 import ./journal { Accepted, Journal }
 import ./plan { Plan }
+import ./site_call { SiteCall }
 import ./trial { Trial }
 
 // Tries a plan, and while its run is spoiled, tries it again without the variations that could
@@ -26,19 +27,18 @@ pub fn until_unspoiled<E>(
 // making a run for each, and so are the usual ones, since a test may stop at its first wrong order.
 fn until_orders_are_kept<E>(
   plan: Plan,
-  usual_orders: Set<(Text, Size)>,
+  usual_orders: Set<SiteCall>,
   attempt: fn(Plan) -> Trial fails E,
 ) -> Trial fails E {
   var trial = attempt(plan)
   if not trial.journal.lost_an_order { return trial }
 
   // Each pass adds a spoiler, which comes before an accepted call, or else shrinks the guess.
-  var spoilers = Set<(Text, Size)>(), guess = copy usual_orders
+  var spoilers = Set<SiteCall>(), guess = copy usual_orders
   loop {
     due = trial.journal.due_orders
-    if trial.journal.variations.first_where(each => due.has((each.site, each.call)))
-        is some(first) {
-      spoilers.add((first.site, first.call))
+    if trial.journal.variations.first_where(each => due.has(each.site_call())) is some(first) {
+      spoilers.add(first.site_call())
       guess.add_all(due)
     } else {
       // A wrong guess may have kept some other call from being varied.

@@ -6,16 +6,17 @@ pub module
 part survey
 
 import ./blame { blame, varied_calls }
-import ./journal as journals { Accepted, Journal, accepting }
+import ./journal { Accepted, Journal, accepting }
 import ./narrow { OutOfRuns, narrow }
 import ./plan { follow }
 import ./retry { until_unspoiled }
 import ./run as runs
 import ./search { search }
+import ./site_call
 import ./trial { Trial, run_trial }
 import ./variation
 
-pub type AcceptedCall = journals.AcceptedCall
+pub type AcceptedCall = site_call.AcceptedCall
 pub type Run = runs.Run
 pub type Swap = variation.Swap
 pub type Variation = variation.Variation

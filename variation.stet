@@ -1,4 +1,5 @@
 // How an answer differs from the conventional one.
+import ./site_call { SiteCall }
 
 // Two positions in a conventional answer, counted from 0, whose items trade places.
 pub data Swap { first: Size, second: Size } where first < second
@@ -7,6 +8,8 @@ pub data Swap { first: Size, second: Size } where first < second
 // from 1.
 pub data Variation { site: Text, call: Size, swaps: List<Swap> }
   where call >= 1, not swaps.is_empty()
+
+internal fn Variation.site_call(self) -> SiteCall { SiteCall { site: @site, call: @call } }
 
 // It prints as code, for pasting into a replay.
 Variation is Shown {
