@@ -16,7 +16,7 @@ pub unique type Run {
   stable_orders: Map<Collection, StableOrder> = Map(),
 }
   claim every collection, order in @stable_orders {
-    if @journal.accepts(collection.site) { order.swaps.is_empty() }
+    if @journal.accepted.has_site(collection.site) { order.swaps.is_empty() }
   }
 
 // The call that first listed a stable collection, and the swaps that it made.
@@ -49,7 +49,7 @@ pub spec fn Run.is_conventional(self, id_count: Int) -> Bool {
     and every _, order in @stable_orders { order.swaps.is_empty() }
 }
 
-pub spec fn Run.accepts(self, site: Str) -> Bool { @journal.accepts(site) }
+pub spec fn Run.accepts(self, site: Str) -> Bool { @journal.accepted.has_site(site) }
 
 pub spec fn Run.accepts_call(self, site: Str, call: Int) -> Bool {
   @journal.accepts_call(site, call)

@@ -5,8 +5,9 @@ pub module
 
 part survey
 
+import ./accepted { Accepted }
 import ./blame { blame, varied_calls }
-import ./journal { Accepted, Journal, accepting }
+import ./journal { Journal }
 import ./narrow { OutOfRuns, narrow }
 import ./plan { follow }
 import ./retry { until_unspoiled }
@@ -119,13 +120,13 @@ fn find_accident<R: Equal + Shown + Owned, E: Shown>(
   conventional: R,
   test_case: fn(edit Run) -> R fails E,
 ) -> Outcome {
-  accepted = accepting(options.accepted, options.accepted_calls)
+  accepted = Accepted(options.accepted, options.accepted_calls)
   repeat = run_trial(Journal(follow([]), accepted), conventional, test_case)
   if repeat.change is not none { return :unrepeatable }
-  usual = repeat.journal
+  usual = repeat.journal.dues
 
   // A loop that retries until it gets the conventional answer might never end without this.
-  call_limit = 2 * usual.total_calls + 10_000
+  call_limit = 2 * repeat.journal.total_calls + 10_000
 
   // For speed, a sort's promise of a weak order is trusted at first. If a change turns out to come
   // from leaving a list unsorted, the search starts again, and only trusts longer sorts.
