@@ -20,7 +20,7 @@ type Attempt = fn([Variation]) -> Trial
 pub fn varied_calls(journal: Journal) -> List<Cause> {
   List.filled_by(journal.variations.size, at => Cause {
     site: journal.variations[at].site,
-    text: journal.explanations[at],
+    text: journal.explainer.texts[at],
   })
 }
 
@@ -42,7 +42,7 @@ pub fn blame(found: Trial, attempt: Attempt) -> List<Cause> {
 // one spare number can stand in for both of the earlier call's, it's the later one's that matters.
 fn later_cause(varied: Variation, found: Trial, attempt: Attempt) -> GivenId? {
   variations = found.journal.variations
-  ids = found.journal.given_ids
+  ids = found.given_ids()
   varied_call = varied.site_call()
   earlier = try ids.first_where(given => given.taker == varied_call)
   later = try ids.first_where(given => given.id == earlier.front)
@@ -55,7 +55,7 @@ fn later_cause(varied: Variation, found: Trial, attempt: Attempt) -> GivenId? {
   diverting = giving(spare_after(ids), later, ids, variations)
   diverted = attempt(diverting)
 
-  spare = spare_after(ids + restored.journal.given_ids + diverted.journal.given_ids)
+  spare = spare_after(ids + restored.given_ids() + diverted.given_ids())
   is_bystander = can_stand_in(spare, earlier, restoring, restored, attempt)
     and can_stand_in(spare, earlier, variations, found, attempt)
     and (diverted.journal.is_spoiled()
@@ -76,11 +76,10 @@ fn can_stand_in(
   trial: Trial,
   attempt: Attempt,
 ) -> Bool {
-  other = attempt(giving(spare, call, trial.journal.given_ids, variations))
+  other = attempt(giving(spare, call, trial.given_ids(), variations))
   (other.change is none) == (trial.change is none)
     and other.journal.is_spoiled() == trial.journal.is_spoiled()
-    and numbers_with(spare, call, other.journal.given_ids)
-      == numbers_with(spare, call, trial.journal.given_ids)
+    and numbers_with(spare, call, other.given_ids()) == numbers_with(spare, call, trial.given_ids())
 }
 
 // Amends the variations that gave out these identifiers, so that one call gets a spare number and

@@ -1,11 +1,34 @@
-// Puts a variation into words.
+// Puts a run's variations into words.
 import ./ids { GivenId }
 import ./plan { Question }
 import ./site_call { SiteCall }
 import ./variation { Swap, Variation }
 
+// Keeps what a report needs from a run: each variation in words, and each identifier that was given
+// out. Printing items is slow, so it keeps nothing unless it `is_on`.
+pub type Explainer {
+  is_on: Bool,
+  pub readonly texts: List<Text> = [],
+  pub readonly given_ids: List<GivenId> = [],
+}
+
+pub fn Explainer.new(is_on: Bool) -> Explainer { Explainer { is_on } }
+
 // `label_at` names the item at a position of the conventional answer.
-pub fn explain(varied: Variation, question: Question, label_at: fn(Size) -> Text) -> Text {
+pub fn Explainer.add_variation(
+  edit self,
+  varied: Variation,
+  question: Question,
+  label_at: fn(Size) -> Text,
+) {
+  if @is_on { @texts.push(explain(varied, question, label_at)) }
+}
+
+pub fn Explainer.add_id(edit self, describe: fn() -> GivenId) {
+  if @is_on { @given_ids.push(describe()) }
+}
+
+fn explain(varied: Variation, question: Question, label_at: fn(Size) -> Text) -> Text {
   steps = traded_items(varied.swaps, label_at).map(((first, second)) => match question {
     :order(_) | :partial_order(_) => "{first} and {second} traded places"
     :choice(_) => "{second} was chosen in place of {first}"

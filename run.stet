@@ -55,7 +55,7 @@ pub spec fn Run.accepts_call(self, site: Str, call: Int) -> Bool {
   @journal.accepts_call(site, call)
 }
 
-pub spec fn Run.call_count(self, site: Str) -> Int { @journal.call_count(site) }
+pub spec fn Run.call_count(self, site: Str) -> Int { @journal.counts.at(site) }
 
 // Whether an accepted call has found its identifier given out, or its stable collection varied.
 pub spec fn Run.is_spoiled(self) -> Bool { @journal.is_spoiled() }
@@ -93,7 +93,7 @@ pub fn Run.stable_listing<T: Shown>(edit self, site: Str, take items: List<T>) -
       proposed => { proposed.all(swap => swap.second < items.size) },
     )
 
-    @stable_orders[collection] = StableOrder { call: @journal.call_count(site), swaps }
+    @stable_orders[collection] = StableOrder { call: @journal.counts.at(site), swaps }
   }
 
   with_swaps(items, @stable_orders[collection].swaps)
@@ -171,11 +171,11 @@ pub fn Run.sorted_with<T: Shown>(
   prove if is_weak_order(old items, before) { is_weak_order(sorted, before) }
   if not promises_weak_order {
     mend_order(edit sorted, before)
-  } else if sorted.size > @journal.checked_size {
+  } else if @journal.trust.covers(sorted.size) {
     spec conventional = sorted
     count = @journal.variations.size
     @reorder_ties(site, edit sorted, (a, b) => tie(a, b, before))
-    if @journal.variations.size > count { @journal.record_trusted(sorted.size) }
+    if @journal.variations.size > count { @journal.record_trusted_sort(sorted.size) }
     prove if is_weak_order(conventional, before) and is_in_order(conventional, before) {
       is_in_order(sorted, before)
     }

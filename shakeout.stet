@@ -126,16 +126,16 @@ fn find_accident<R: Equal + Shown + Owned, E: Shown>(
   usual = repeat.journal.dues
 
   // A loop that retries until it gets the conventional answer might never end without this.
-  call_limit = 2 * repeat.journal.total_calls + 10_000
+  call_limit = 2 * repeat.journal.counts.total + 10_000
 
   // For speed, a sort's promise of a weak order is trusted at first. If a change turns out to come
   // from leaving a list unsorted, the search starts again, and only trusts longer sorts.
-  var checked_size: Size = 0
+  var trusted_above: Size = 0
   loop {
     var varied_sites = Set<Text>()
     var found = search(options.runs, options.seed, plan => {
       trial = until_unspoiled(plan, accepted, usual, tried => {
-        journal = Journal(tried, accepted, checked_size: checked_size, call_limit: call_limit)
+        journal = Journal(tried, accepted, trusted_above: trusted_above, call_limit: call_limit)
         run_trial(journal, conventional, test_case)
       })
 
@@ -148,7 +148,7 @@ fn find_accident<R: Equal + Shown + Owned, E: Shown>(
       trial = until_unspoiled(plan, accepted, usual, tried => {
         if runs_left == 0 { fail OutOfRuns {} }
         runs_left -= 1
-        journal = Journal(tried, accepted, checked_size: checked_size, call_limit: call_limit)
+        journal = Journal(tried, accepted, trusted_above: trusted_above, call_limit: call_limit)
         run_trial(journal, conventional, test_case)
       })
 
@@ -157,19 +157,19 @@ fn find_accident<R: Equal + Shown + Owned, E: Shown>(
       was_cut_short = true
     }
 
-    careful = run_with_care(found, checked_size, accepted, conventional, test_case)
+    careful = run_with_care(found, trusted_above, accepted, conventional, test_case)
     if confirmed_change(found, careful) is some(varied) {
       causes = if was_cut_short {
         varied_calls(careful.journal)
       } else {
         blame(careful, tried => {
           journal =
-            Journal(follow(tried), accepted, is_explaining: true, checked_size: checked_size)
+            Journal(follow(tried), accepted, is_explaining: true, trusted_above: trusted_above)
           run_trial(journal, conventional, test_case)
         })
       }
 
-      if not is_repeatable(found, checked_size, conventional, test_case) { break }
+      if not is_repeatable(found, trusted_above, conventional, test_case) { break }
       finding = Finding {
         causes: causes.map(cause => cause.text),
         conventional: "returned {conventional}",
@@ -181,9 +181,9 @@ fn find_accident<R: Equal + Shown + Owned, E: Shown>(
       return :depends(Accident { finding, sites: Set.of(causes.map(cause => cause.site)).keys() })
     }
 
-    larger_size = careful.journal.checked_size
-    if not unsorts(found, checked_size, larger_size, conventional, test_case) { break }
-    checked_size = larger_size
+    larger_size = careful.journal.trust.above
+    if not unsorts(found, trusted_above, larger_size, conventional, test_case) { break }
+    trusted_above = larger_size
   }
 
   :unrepeatable
@@ -202,12 +202,13 @@ fn run_with_care<R: Equal + Shown + Owned, E: Shown>(
   conventional: R,
   test_case: fn(edit Run) -> R fails E,
 ) -> Trial {
-  var checked_size = max(searched_size, short_sort_size)
+  var trusted_above = max(searched_size, short_sort_size)
   loop {
-    journal = Journal(follow(variations), accepted, is_explaining: true, checked_size: checked_size)
+    journal =
+      Journal(follow(variations), accepted, is_explaining: true, trusted_above: trusted_above)
     trial = run_trial(journal, conventional, test_case)
     if trial.journal.variations != variations { return trial }
-    checked_size = max(trial.journal.shortest_trusted else return trial, 2 * checked_size)
+    trusted_above = max(trial.journal.trust.shortest_varied else return trial, 2 * trusted_above)
   }
 }
 
@@ -220,8 +221,8 @@ fn unsorts<R: Equal + Shown + Owned, E: Shown>(
   test_case: fn(edit Run) -> R fails E,
 ) -> Bool {
   if larger_size == size { return false }
-  fits = [size, larger_size].map(checked_size => {
-    journal = Journal(follow(variations), checked_size: checked_size)
+  fits = [size, larger_size].map(trusted_above => {
+    journal = Journal(follow(variations), trusted_above: trusted_above)
     run_trial(journal, conventional, test_case).journal.variations == variations
   })
 
@@ -242,12 +243,12 @@ const repeat_count = 10
 // Whether the result changes in every run with these variations, and in none without them.
 fn is_repeatable<R: Equal + Shown + Owned, E: Shown>(
   variations: [Variation],
-  checked_size: Size,
+  trusted_above: Size,
   conventional: R,
   test_case: fn(edit Run) -> R fails E,
 ) -> Bool {
   for _ in 0..repeat_count {
-    journal = Journal(follow(variations), checked_size: checked_size)
+    journal = Journal(follow(variations), trusted_above: trusted_above)
     if run_trial(journal, conventional, test_case).change is none { return false }
   }
 
@@ -271,7 +272,7 @@ UnusedVariation is Shown {
 // date can't pass for a fix.
 pub fn replay<R: Owned, E>(variations: [Variation], test_case: fn(edit Run) -> R fails E) -> R
     fails E | UnusedVariation {
-  var run = runs.start(Journal(follow(variations), checked_size: Size.largest()))
+  var run = runs.start(Journal(follow(variations), trusted_above: Size.largest()))
   outcome = test_case(edit run)
   made = Set.of(runs.finish(run).variations)
   if variations.first_where(each => not made.has(each)) is some(unused) {

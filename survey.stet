@@ -54,7 +54,7 @@ pub fn survey<R: Equal + Shown + Owned, E: Shown>(
     accidents.push(accident)
   }
 
-  sort_by_first_site(edit accidents, runs.finish(first_run).sites())
+  sort_by_first_site(edit accidents, runs.finish(first_run).counts.sites())
 
   // Each name is tried without the needless ones before it, since two may each hide one accident.
   var to_accept = given + accidents.flat_map(accident => accident.sites), needless = List<Text>()

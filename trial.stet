@@ -1,4 +1,5 @@
 // Runs a test under a plan, and compares the outcome with the conventional result.
+import ./ids { GivenId }
 import ./journal { Journal }
 import ./likeness { is_same_result }
 import ./run as runs { Run }
@@ -25,3 +26,6 @@ fn difference<R: Equal + Shown>(outcome: R, conventional: R) -> Text? {
 pub fn Trial.culprits(take self) -> List<Variation>? {
   if @change is none { none } else { @journal.variations }
 }
+
+// The identifiers that were given out, if the trial was explained.
+pub fn Trial.given_ids(self) -> [GivenId] { @journal.explainer.given_ids }
