@@ -7,10 +7,10 @@ part accident, survey
 
 import ./accepted { Accepted }
 import ./blame { blame, varied_calls }
+import ./harness { Harness, RunTest }
 import ./journal { Journal }
 import ./narrow { OutOfRuns, narrow }
 import ./plan { follow }
-import ./retry { until_unspoiled }
 import ./run as runs
 import ./search { search }
 import ./site_call
@@ -101,7 +101,9 @@ pub fn investigate<R: Equal + Shown + Owned, E: Shown>(
 ) -> Verdict<R> fails E {
   var first_run = Run.conventional()
   conventional = test_case(edit first_run)
-  match find_accident(options, conventional, test_case) {
+  outcome =
+    find_accident(options, conventional, journal => run_trial(journal, conventional, test_case))
+  match outcome {
     :steady(varied_sites) => :steady(Steady { result: conventional, varied_sites })
     :depends(accident) => :depends(accident.finding)
     :unrepeatable => :unrepeatable

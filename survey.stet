@@ -80,7 +80,10 @@ fn accident_beyond<R: Equal + Shown + Owned, E: Shown>(
   conventional: R,
   test_case: fn(edit Run) -> R fails E,
 ) -> Accident? {
-  match find_accident(Options { ..options, accepted }, conventional, test_case) {
+  amended = Options { ..options, accepted }
+  outcome =
+    find_accident(amended, conventional, journal => run_trial(journal, conventional, test_case))
+  match outcome {
     :steady(_) => none
     :depends(accident) => accident
     :unrepeatable => fail Unrepeatable {}

@@ -22,6 +22,9 @@ fn difference<R: Equal + Shown>(outcome: R, conventional: R) -> Text? {
   if is_same_result(outcome, conventional) { none } else { "returned {outcome}" }
 }
 
+// Whether it made just these variations.
+pub fn Trial.made(self, variations: [Variation]) -> Bool { @journal.variations == variations }
+
 // Returns the variations that were made, if the result changed.
 pub fn Trial.culprits(take self) -> List<Variation>? {
   if @change is none { none } else { @journal.variations }
