@@ -6,7 +6,7 @@ pub module
 part accident, survey
 
 import ./accepted { Accepted }
-import ./blame { blame, varied_calls }
+import ./blame { Cause, blame, varied_calls }
 import ./harness { Harness, RunTest }
 import ./journal { Journal }
 import ./narrow { OutOfRuns, narrow }
