@@ -51,6 +51,7 @@ pub fn Journal.ask(
   are_legal: fn([Swap]) -> Bool,
 ) -> List<Swap> {
   claim if (old self).accepts_call(site, (old self).counts.at(site) + 1) { result.is_empty() }
+  claim if (old self).is_conventional() { result.is_empty() }
 
   call = @counts.add(site)
   if @counts.total > @call_limit { return [] }

@@ -159,40 +159,88 @@ pub fn Run.sorted_with<T: Shown>(
 
   claim promises_weak_order or result.size <= max_checked_size
 
-  if not promises_weak_order and items.size > max_checked_size {
+  if promises_weak_order {
+    if @journal.trust.covers(items.size) {
+      @sorted_on_trust(site, items, before)
+    } else {
+      @sorted_in_doubt(site, items, before)
+    }
+  } else if items.size <= max_checked_size {
+    @sorted_by_every_pair(site, items, before)
+  } else {
     panic(
       "the sort at {site} has {items.size} items, over the limit of {max_checked_size}. Raise max_checked_size, or pass promises_weak_order: true if the comparison is a strict weak order"
     )
   }
+}
+
+// With a promise that's trusted, a swap only has to be between two items that tie.
+inline fn Run.sorted_on_trust<T: Shown>(
+  edit self,
+  site: Str,
+  take items: List<T>,
+  before: fn(T, T) -> Bool,
+) -> List<T> {
+  var sorted = sorted_if_weak_order(items, before)
+  spec conventional = sorted
+  count = @journal.variations.size
+  @reorder_ties(site, edit sorted, (a, b) => tie(a, b, before))
+  if @journal.variations.size > count { @journal.record_trusted_sort(sorted.size) }
+  prove if is_weak_order(conventional, before) and is_in_order(conventional, before) {
+    is_in_order(sorted, before)
+  }
+
+  sorted
+}
+
+// With a promise that's in doubt, the plan is asked the same, but its swaps are checked in full.
+inline fn Run.sorted_in_doubt<T: Shown>(
+  edit self,
+  site: Str,
+  take items: List<T>,
+  before: fn(T, T) -> Bool,
+) -> List<T> {
+  sorted = sorted_if_weak_order(items, before)
+  sizes = group_sizes(sorted, (a, b) => tie(a, b, before))
+  @with_ties_overturned(site, sorted, :order(sizes), before)
+}
+
+// With no promise, an item may tie with others beyond its run of tied neighbors, so the plan is
+// told about each pair.
+inline fn Run.sorted_by_every_pair<T: Shown>(
+  edit self,
+  site: Str,
+  take items: List<T>,
+  before: fn(T, T) -> Bool,
+) -> List<T> {
+  var sorted = sorted_if_weak_order(items, before)
+  mend_order(edit sorted, before)
+  stays_behind = List.filled_by(sorted.size, at => {
+    sorted[..at].map(earlier => not tie(earlier, sorted[at], before))
+  })
+
+  @with_ties_overturned(site, sorted, :partial_order(stays_behind), before)
+}
+
+// A fast, stable sort, which may leave the items unsorted unless the comparison is a weak order.
+inline fn sorted_if_weak_order<T>(take items: List<T>, before: fn(T, T) -> Bool) -> List<T> {
+  claim if is_weak_order(old items, before) { is_in_order(result, before) }
+  claim if is_weak_order(old items, before) { is_weak_order(result, before) }
+  claim if is_strict_weak_order(old items, before) { keeps_ties(result, old items, before) }
 
   var sorted = take items
   sorted.sort_with((a, b) => precedes(a, b, before))
-  prove if is_weak_order(old items, before) { is_in_order(sorted, before) }
-  prove if is_weak_order(old items, before) { is_weak_order(sorted, before) }
-  if not promises_weak_order {
-    mend_order(edit sorted, before)
-  } else if @journal.trust.covers(sorted.size) {
-    spec conventional = sorted
-    count = @journal.variations.size
-    @reorder_ties(site, edit sorted, (a, b) => tie(a, b, before))
-    if @journal.variations.size > count { @journal.record_trusted_sort(sorted.size) }
-    prove if is_weak_order(conventional, before) and is_in_order(conventional, before) {
-      is_in_order(sorted, before)
-    }
+  sorted
+}
 
-    return sorted
-  }
-
-  // Without a weak order, an item may tie with others beyond its run of tied neighbors, so a plan
-  // is told about each pair.
-  question: Question = if promises_weak_order {
-    :order(group_sizes(sorted, (a, b) => tie(a, b, before)))
-  } else {
-    :partial_order(List.filled_by(sorted.size, at => {
-      sorted[..at].map(earlier => not tie(earlier, sorted[at], before))
-    }))
-  }
-
+// Makes the swaps that the plan proposes, unless they overturn a pair that doesn't tie.
+inline fn Run.with_ties_overturned<T: Shown>(
+  edit self,
+  site: Str,
+  take sorted: List<T>,
+  question: Question,
+  before: fn(T, T) -> Bool,
+) -> List<T> {
   swaps = @journal.ask(
     site,
     question,
