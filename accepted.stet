@@ -17,7 +17,7 @@ pub fn Accepted.new(sites: [Text], single_calls: [SiteCall]) -> Accepted {
   Accepted { names: Frozen.of(Names { sites: Set.of(sites), calls }) }
 }
 
-pub inline fn Accepted.is_empty(self) -> Bool { @names is none }
+pub fn Accepted.is_empty(self) -> Bool { @names is none }
 
 pub inline fn Accepted.has_site(self, site: Str) -> Bool {
   @names is some(names) and names.sites.has(site)

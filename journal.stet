@@ -67,14 +67,11 @@ pub fn Journal.ask(
   swaps
 }
 
-// Records the identifier that a site's latest call got.
+// Records the identifier that the run's latest call got.
 pub fn Journal.record_id(edit self, site: Str, id: Int, front: Int, conventional: Int) {
-  @explainer.add_id(() => {
-    GivenId { taker: SiteCall { site, call: @counts.at(site) }, id, front, conventional }
-  })
-
-  if @accepted.is_empty() { return }  // This saves looking up the call's number.
-  if @accepted.covers(site, @counts.at(site)) { @dues.add_id(conventional, given: id) }
+  call = @counts.latest
+  @explainer.add_id(() => GivenId { taker: SiteCall { site, call }, id, front, conventional })
+  if @accepted.covers(site, call) { @dues.add_id(conventional, given: id) }
 }
 
 pub fn Journal.record_trusted_sort(edit self, size: Size) { @trust.record_varied(size) }

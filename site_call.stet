@@ -6,8 +6,13 @@ pub type SiteCall = AcceptedCall
 // A record prints its own name, so this one is declared by the name that users know it by.
 pub data AcceptedCall { site: Text, call: Int } where call >= 1
 
-// How many calls a run has made, in all and at each site.
-pub type CallCounts { pub readonly total: Size = 0, by_site: Map<Text, Size> = Map() }
+// How many calls a run has made, in all and at each site. `latest` is the number that the last
+// of them has at its site.
+pub type CallCounts {
+  pub readonly total: Size = 0,
+  pub readonly latest: Size = 0,
+  by_site: Map<Text, Size> = Map(),
+}
 
 pub fn CallCounts.new() -> CallCounts { CallCounts {} }
 
@@ -16,6 +21,7 @@ pub fn CallCounts.add(edit self, site: Str) -> Size {
   @total += 1
   edit count = @by_site.get_or_insert(site, 0)
   count += 1
+  @latest = count
   count
 }
 
