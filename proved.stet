@@ -270,81 +270,6 @@ pub fn conventional_id(earlier: [Call], site: Str) -> Int {
   run.fresh_id(site)
 }
 
-// At an accepted site, listings are in the given order, whatever else the run varies.
-pub fn accepted_listing(
-  edit run: Run,
-  site: Str,
-  players: [Player],
-  is_stable: Bool,
-) -> List<Player> {
-  claim if (old run).accepts(site) { result == players }
-
-  if is_stable { run.stable_listing(site, players) } else { run.listing(site, players) }
-}
-
-// At an accepted site, sorts are stable.
-pub fn accepted_sort(
-  edit run: Run,
-  site: Str,
-  players: [Player],
-  has_key: Bool,
-  terms: Terms,
-) -> List<Player> {
-  claim if (old run).accepts(site) { keeps_ties(result, players, (a, b) => a.score < b.score) }
-
-  if has_key { return run.sorted_by(site, players, player => player.score) }
-  run.sorted_with(
-    site,
-    players,
-    (a, b) => a.score < b.score,
-    terms.max_checked_size,
-    terms.promises_weak_order,
-  )
-}
-
-// At an accepted site, a choice is the first candidate, or the first of the best.
-pub fn accepted_choices(
-  edit run: Run,
-  site: Str,
-  players: [Player],
-) -> (Player?, Player?, Player?) {
-  claim if (old run).accepts(site) {
-    result.0 == players.first()
-      and result.1 == players.min_by(player => player.score)
-      and result.2 == players.max_by(player => player.score)
-  }
-
-  (
-    run.choose(site, players),
-    run.min_by(site, players, player => player.score),
-    run.max_by(site, players, player => player.score),
-  )
-}
-
-// At an accepted site, the run's nth identifier is n, or else the run ends up spoiled.
-pub fn accepted_id(edit run: Run, earlier: [Call], site: Str, later: [Call]) -> Int {
-  spec due = (old run).id_count() + earlier.count(call => call.kind == :fresh_id) + 1
-
-  claim if (old run).accepts(site) { result == due or run.is_spoiled() }
-
-  for at, call in earlier {
-    invariant run.accepts(site) == (old run).accepts(site)
-    invariant run.id_count()
-      == (old run).id_count() + earlier[..at].count(each => each.kind == :fresh_id)
-
-    make_call(edit run, call)
-  }
-
-  id = run.fresh_id(site)
-  for call in later {
-    invariant if (old run).accepts(site) { id == due or run.is_spoiled() }
-
-    make_call(edit run, call)
-  }
-
-  id
-}
-
 // Each site numbers its calls from 1, whatever they ask for.
 pub fn numbered_calls(edit run: Run, calls: [Call], site: Str) {
   claim run.call_count(site) == (old run).call_count(site) + calls.count(call => call.site == site)
@@ -386,6 +311,13 @@ pub fn accepted_call_stable_listing(
   }
 
   listed
+}
+
+// If its whole site is accepted, there's no such exception.
+pub fn accepted_site_stable_listing(edit run: Run, site: Str, players: [Player]) -> List<Player> {
+  claim if (old run).accepts(site) { result == players }
+
+  run.stable_listing(site, players)
 }
 
 // An accepted call's sort is stable.
@@ -448,4 +380,19 @@ pub fn accepted_call_id(edit run: Run, site: Str, later: [Call]) -> Int {
   }
 
   id
+}
+
+// A run counts each identifier that it gives out, and an accepted site stays accepted. So the law
+// above holds of such a site after any earlier calls.
+pub fn counted_ids(edit run: Run, calls: [Call], site: Str) {
+  claim run.id_count() == (old run).id_count() + calls.count(call => call.kind == :fresh_id)
+  claim run.accepts(site) == (old run).accepts(site)
+
+  for at, call in calls {
+    invariant run.accepts(site) == (old run).accepts(site)
+    invariant run.id_count()
+      == (old run).id_count() + calls[..at].count(each => each.kind == :fresh_id)
+
+    make_call(edit run, call)
+  }
 }
