@@ -1,5 +1,5 @@
 import shakeout { Finding, Options, Run, check, investigate, replay }
-import ./helpers { finding_in, sites_in, steady_in, three_accidents, trade }
+import ./helpers { finding_in, later_answers, sites_in, steady_in, three_accidents, trade }
 
 test "an accident that isn't accepted is still found" {
   _ = check(Options { accepted: ["headers", "server"] }, three_accidents) catch Finding(finding) {
@@ -22,19 +22,9 @@ test "names match exactly, and a repeated or unreached one is harmless" {
   expect check(Options { accepted: ["row", "other", "row"] }, run => run.fresh_id("row")) == 1
 }
 
-fn later_answers(options: Options) -> List<Text> {
-  var seen = List<Text>()
-  _ = check(options, run => {
-    _ = run.listing("earlier", [1, 2, 3, 4])
-    seen.push("{run.listing("later", [1, 2, 3, 4])} {run.fresh_id("later")}")
-    true
-  })
-
-  seen
-}
-
 test "accepting a site doesn't change what a seed gives the others" {
-  expect later_answers(Options { accepted: ["earlier"] }) == later_answers(Options {})
+  expect later_answers(Options { accepted: ["earlier"] }, "earlier", "later")
+    == later_answers(Options {}, "earlier", "later")
 }
 
 fn order_and_user(edit run: Run) -> (Int, Int) {
@@ -65,14 +55,14 @@ fn many_ids(edit run: Run) -> List<(Int, Int)> {
 }
 
 // Reversing hides this, so it takes a random run, and nearly all of those take a user's identifier.
-fn listings_agree(edit run: Run) -> Bool {
+fn two_sites_agree(edit run: Run) -> Bool {
   run.listing("left", [1, 2, 3]) == run.listing("right", [1, 2, 3])
 }
 
 fn blames_one_listing(finding: Finding) -> Bool { sites_in(finding) is ["left"] | ["right"] }
 
 fn users_and_listings(edit run: Run) -> (Int, Bool) {
-  (many_ids(edit run).sum(((_, user)) => user), listings_agree(edit run))
+  (many_ids(edit run).sum(((_, user)) => user), two_sites_agree(edit run))
 }
 
 test "an accident is found among many accepted identifiers" {
@@ -121,7 +111,7 @@ test "an accident is found though each varied identifier shifts the accepted one
       if order_and_user(edit run).0 % 3 == 0 { _ = run.fresh_id("users") }
     }
 
-    listings_agree(edit run) or not is_large
+    two_sites_agree(edit run) or not is_large
   }))
 
   expect sites_in(finding) is ["orders", "left" | "right"]

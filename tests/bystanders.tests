@@ -139,14 +139,14 @@ data Step { site: Site, logs_before: Small?, use: Use, is_first_part: Bool }
 type Steps = List<Step> where 1 <= it.size <= 5
 
 // `used` has the start of a true cause for each answer that the test looked at.
-data Played {
+data StepsTaken {
   parts: List<Bool> = [true, true],
   used: List<Text> = [],
   calls: Map<Text, Int> = Map(),
   id_count: Int = 0,
 }
 
-fn Played.take_id(edit self, edit run: Run, site: Str, is_used: Bool) -> Int {
+fn StepsTaken.take_id(edit self, edit run: Run, site: Str, is_used: Bool) -> Int {
   id = run.fresh_id(site)
   @calls.increment(site)
   @id_count += 1
@@ -157,38 +157,38 @@ fn Played.take_id(edit self, edit run: Run, site: Str, is_used: Bool) -> Int {
   id
 }
 
-fn play(edit run: Run, steps: [Step]) -> Played {
-  var played = Played {}, last = 0
+fn take_steps(edit run: Run, steps: [Step]) -> StepsTaken {
+  var taken = StepsTaken {}, last = 0
   for step in steps {
     site = step.site.name
-    for _ in 0..(step.logs_before else 0) { _ = played.take_id(edit run, "log", false) }
+    for _ in 0..(step.logs_before else 0) { _ = taken.take_id(edit run, "log", false) }
 
     var holds = true
     if step.use == :coin {
-      played.calls.increment(site)
-      played.used.push("{site}, call {played.calls[site]}: true was chosen")
+      taken.calls.increment(site)
+      taken.used.push("{site}, call {taken.calls[site]}: true was chosen")
       holds = run.choose(site, [false, true]) == true
     } else {
-      id = played.take_id(edit run, site, step.use != :ignored)
+      id = taken.take_id(edit run, site, step.use != :ignored)
       match step.use {
         :ignored | :coin => continue
         :is_exactly(number) => holds = id == number
         :is_below(number) => holds = id < number
         :is_below_last => holds = id < last
         :is_odd => holds = id % 2 == 1
-        :logs_if_odd => if id % 2 == 1 { _ = played.take_id(edit run, "log", false) }
-        :stops_unless_conventional => if id != played.id_count { return played }
+        :logs_if_odd => if id % 2 == 1 { _ = taken.take_id(edit run, "log", false) }
+        :stops_unless_conventional => if id != taken.id_count { return taken }
       }
 
       last = id
     }
 
     if not holds {
-      played.parts[if step.is_first_part { 0 } else { 1 }] = false
+      taken.parts[if step.is_first_part { 0 } else { 1 }] = false
     }
   }
 
-  played
+  taken
 }
 
 test "each cause is an answer that the test used, and a survey lists just the causes' sites" (
@@ -198,11 +198,11 @@ test "each cause is an answer that the test used, and a survey lists just the ca
 ) {
   accepted: List<Text> = if accepted_site is some(site) { [site.name] } else { [] }
   options = Options { runs: 300, seed, accepted, looks_for_needless: false }
-  surveyed = survey(options, run => play(edit run, steps).parts)
+  surveyed = survey(options, run => take_steps(edit run, steps).parts)
 
   var blamed = Set.of(accepted)
   for finding in surveyed.findings {
-    replayed = replay(finding.variations, run => play(edit run, steps))
+    replayed = replay(finding.variations, run => take_steps(edit run, steps))
     expect replayed.parts != surveyed.result
     expect finding.was_cut_short
       or finding.causes.all(cause => replayed.used.any(start => cause.starts_with(start)))
@@ -213,6 +213,6 @@ test "each cause is an answer that the test used, and a survey lists just the ca
   expect surveyed.is_complete and surveyed.to_accept == blamed.keys()
   expect check(
     Options { ..options, accepted: surveyed.to_accept },
-    run => play(edit run, steps).parts,
+    run => take_steps(edit run, steps).parts,
   ) == surveyed.result
 }

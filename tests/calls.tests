@@ -2,7 +2,7 @@
 import shakeout { AcceptedCall, Options, Run, check, investigate, replay, survey }
 import sim
 import tasks { StopReport }
-import ./helpers { calls_at, calls_in, finding_in, steady_in, trade }
+import ./helpers { accepting, calls_at, calls_in, finding_in, later_answers, steady_in, trade }
 
 fn two_maps(edit run: Run) -> (Text, List<Int>) {
   (run.listing("map", ["Host", "Accept"]).join(","), run.listing("map", [1, 2, 3]))
@@ -18,10 +18,6 @@ fn words_and_sum(edit run: Run) -> (Text, Int) {
 fn words_and_first(edit run: Run) -> (Text, Int) {
   (words, numbers) = two_maps(edit run)
   (words, numbers[0])
-}
-
-fn accepting(site: Str, numbers: [Int], seed: Int = 0) -> Options {
-  Options { seed, accepted_calls: calls_at(site, numbers) }
 }
 
 test "accepting the call with the accident makes a test steady, and its site is still varied" {
@@ -79,19 +75,8 @@ test "a number means whichever call has it in the run at hand" {
   expect finding.variations == [trade("coin", 0, 1), trade("map", 0, 1, call: 2)]
 }
 
-fn later_answers(options: Options) -> List<Text> {
-  var seen = List<Text>()
-  _ = check(options, run => {
-    _ = run.listing("a", [1, 2, 3, 4])
-    seen.push("{run.listing("a", [1, 2, 3, 4])} {run.fresh_id("a")}")
-    true
-  })
-
-  seen
-}
-
 test "accepting a call doesn't change what a seed gives the others" {
-  expect later_answers(accepting("a", [1])) == later_answers(Options {})
+  expect later_answers(accepting("a", [1]), "a", "a") == later_answers(Options {}, "a", "a")
 }
 
 fn two_rows(edit run: Run) -> (Int, Int) {

@@ -1,6 +1,6 @@
 import random
 import shakeout { Run, UnusedVariation, check, investigate, replay }
-import ./helpers { finding_in, trade }
+import ./helpers { finding_in, numbers, trade }
 
 const words: List<Text> = ["pear", "fig", "plum", "yam"]
 
@@ -82,7 +82,7 @@ test "whatever a key gives, it's read once for each item, and any of the best ca
   readings: Readings,
   is_least: Bool,
 ) {
-  items = List.filled_by(count, item => item)
+  items = numbers(count)
   var chosen = Set<Int>(), best = Set<Int>()
   _ = investigate(run => {
     var seen = List<(Int, Int)>()
@@ -118,7 +118,7 @@ test "a conventional choice is std's, even if part of a key is NaN" (
   drawn: List<(Reading, Reading)>,
 ) {
   keys = drawn.map(((a, b)) => (parts[a], parts[b]))
-  places = List.filled_by(keys.size, at => at)
+  places = numbers(keys.size)
   var run = Run.conventional()
   expect run.min_by("a", places, at => keys[at]) == keys.find_min_by(key => key)
   expect run.max_by("a", places, at => keys[at]) == keys.find_max_by(key => key)

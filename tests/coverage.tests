@@ -1,8 +1,6 @@
 // A test is wrongly called steady if the answer that would change it never comes up.
 import shakeout { Options, Run, investigate }
-import ./helpers { finding_in }
-
-fn numbers(size: Size) -> List<Int> { List.filled_by(size, n => n) }
+import ./helpers { Task, comes_before, finding_in, is_linked, is_needed_by, numbers, obeys }
 
 test "an item that a sort's rule leaves free can pass two that it orders" {
   finding = finding_in(investigate(run => {
@@ -39,7 +37,7 @@ fn orders_of(items: [Int]) -> List<List<Int>> {
   orders
 }
 
-fn answers_seen(ask: fn(edit Run) -> List<Int>) -> Set<List<Int>> {
+fn distinct_answers(ask: fn(edit Run) -> List<Int>) -> Set<List<Int>> {
   var seen = Set<List<Int>>()
   _ = investigate(Options { runs: 300 }, run => {
     seen.add(ask(edit run))
@@ -49,32 +47,23 @@ fn answers_seen(ask: fn(edit Run) -> List<Int>) -> Set<List<Int>> {
   seen
 }
 
-type Task = Int where 0 <= it <= 3
-type Tasks = List<Task> where it.size <= 4
-
-// Each link puts its lower task first, so there's no cycle.
-fn is_linked(a: Int, b: Int, links: Set<(Task, Task)>) -> Bool {
-  a < b and links.any(((x, y)) => min(x, y) == a and max(x, y) == b)
-}
+type TaskOfFew = Int where 0 <= it <= 3
+type FewTasks = List<TaskOfFew> where it.size <= 4
 
 test "the orders that come up are exactly those that obey the rule" (
-  tasks: Tasks,
-  links: Set<(Task, Task)>,
+  tasks: FewTasks,
+  links: Set<(TaskOfFew, TaskOfFew)>,
 ) {
   given = tasks.map(task => Int(task))
-  legal = orders_of(given).filter(order => {
-    every at, task in order {
-      order[..at].all(earlier => not is_linked(task, earlier, links))
-    }
-  })
-
-  expect answers_seen(run => run.sorted_with("a", given, (a, b) => is_linked(a, b, links)))
+  pairs = links.keys().map(((x, y)) => (Task(x), Task(y)))
+  legal = orders_of(given).filter(order => obeys(order, (a, b) => is_linked(a, b, pairs)))
+  expect distinct_answers(run => run.sorted_with("a", given, (a, b) => is_linked(a, b, pairs)))
     == Set.of(legal)
 }
 
-test "a true promise of a weak order loses none of them" (tasks: Tasks, allows_equal: Bool) {
+test "a true promise of a weak order loses none of them" (tasks: FewTasks, allows_equal: Bool) {
   items = numbers(tasks.size)
-  seen = answers_seen(run => {
+  seen = distinct_answers(run => {
     run.sorted_with(
       "a",
       items,
@@ -87,13 +76,15 @@ test "a true promise of a weak order loses none of them" (tasks: Tasks, allows_e
 }
 
 // A rule that links about one pair in eight, and puts the lower task first.
-fn tangle(a: Int, b: Int, salt: u8) -> Bool { a < b and (a * a + 3 * b + a * b + salt) % 8 == 0 }
+fn is_sparsely_linked(a: Int, b: Int, salt: u8) -> Bool {
+  a < b and (a * a + 3 * b + a * b + salt) % 8 == 0
+}
 
 // Whether a chain of links leads from one task to a later one.
 fn leads_to(from: Int, to: Int, salt: u8) -> Bool {
   var reached: List<Int> = [from]
   for task in from + 1..=to {
-    if reached.any(earlier => tangle(earlier, task, salt)) { reached.push(task) }
+    if reached.any(earlier => is_sparsely_linked(earlier, task, salt)) { reached.push(task) }
   }
 
   reached.has(to)
@@ -108,8 +99,8 @@ test "relying on the order of two tasks is reported just if the rule leaves it o
 ) {
   (low, high) = (Int(min(one, other)), Int(max(one, other)))
   verdict = investigate(Options { runs: 500, max_narrowing_runs: 0 }, run => {
-    order = run.sorted_with("a", numbers(30), (a, b) => tangle(a, b, salt))
-    order.first_where(task => task == low or task == high) == low
+    order = run.sorted_with("a", numbers(30), (a, b) => is_sparsely_linked(a, b, salt))
+    comes_before(low, high, order)
   })
 
   expect if leads_to(low, high, salt) { verdict is :steady(_) } else { verdict is :depends(_) }
@@ -117,21 +108,16 @@ test "relying on the order of two tasks is reported just if the rule leaves it o
 
 type JobCount = Int where 2 <= it <= 80
 
-// Each job has two steps, an even number and the next one.
-fn is_needed_by(a: Int, b: Int) -> Bool { a % 2 == 0 and b == a + 1 }
-
 test "any three steps of many jobs come up in each order that's legal, and no other" (
   job_count: JobCount,
   drawn: [u8; 3],
 ) {
   steps = numbers(2 * job_count)
   watched = Set.of(drawn.map(n => Int(n) % steps.size)).keys()
-  legal = orders_of(watched).filter(order => {
-    every at, step in order { order[..at].all(earlier => not is_needed_by(step, earlier)) }
-  })
-
-  expect answers_seen(run => run.sorted_with("a", steps, is_needed_by).filter(n => watched.has(n)))
-    == Set.of(legal)
+  legal = orders_of(watched).filter(order => obeys(order, is_needed_by))
+  expect distinct_answers(
+    run => run.sorted_with("a", steps, is_needed_by).filter(n => watched.has(n))
+  ) == Set.of(legal)
 }
 
 const odd_numbers: List<F64> = [nan, -0.0, 0.0, 1.5, -1.0 / 0.0]
@@ -146,17 +132,17 @@ test "the answers that come up are those that plain code gives for some order of
   keys = drawn.map(((major, minor)) => (odd_numbers[major], odd_numbers[minor]))
   items = numbers(keys.size)
   orders = orders_of(items)
-  expect answers_seen(run => run.sorted_by("a", items, at => keys[at]))
+  expect distinct_answers(run => run.sorted_by("a", items, at => keys[at]))
     == Set.of(orders.map(order => order.sorted_by(at => keys[at])))
-  expect answers_seen(run => [run.min_by("a", items, at => keys[at]) else -1])
+  expect distinct_answers(run => [run.min_by("a", items, at => keys[at]) else -1])
     == Set.of(orders.map(order => [order.min_by(at => keys[at]) else -1].list()))
-  expect answers_seen(run => [run.max_by("a", items, at => keys[at]) else -1])
+  expect distinct_answers(run => [run.max_by("a", items, at => keys[at]) else -1])
     == Set.of(orders.map(order => [order.max_by(at => keys[at]) else -1].list()))
 }
 
 test "every order of a listing comes up, and every candidate of a choice" {
   items = numbers(each(1..=4))
-  expect answers_seen(run => run.listing("a", items)) == Set.of(orders_of(items))
-  expect answers_seen(run => run.stable_listing("a", items)) == Set.of(orders_of(items))
-  expect answers_seen(run => [run.choose("a", items) else -1]).size == items.size
+  expect distinct_answers(run => run.listing("a", items)) == Set.of(orders_of(items))
+  expect distinct_answers(run => run.stable_listing("a", items)) == Set.of(orders_of(items))
+  expect distinct_answers(run => [run.choose("a", items) else -1]).size == items.size
 }

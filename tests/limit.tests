@@ -2,8 +2,9 @@
 import shakeout { Options, Run, check }
 import sim
 import tasks { StopReport }
+import ./helpers { numbers }
 
-fn countdown(size: Size) -> List<Int> { List.filled_by(size, n => n).reversed() }
+fn countdown(size: Size) -> List<Int> { numbers(size).reversed() }
 
 test "a list over the default limit is sorted with a higher one, or with the promise" {
   rows = countdown(1001)

@@ -1,9 +1,7 @@
 // Sorts of long lists.
 import random
 import shakeout { Options, Run, investigate, replay }
-import ./helpers { finding_in }
-
-fn numbers(size: Size) -> List<Int> { List.filled_by(size, n => n) }
+import ./helpers { divides, finding_in, is_needed_by, numbers }
 
 test "one rule among 101 items is obeyed" {
   verdict = investigate(run => {
@@ -13,8 +11,6 @@ test "one rule among 101 items is obeyed" {
 
   expect verdict is :steady(steady) and steady.result == 70
 }
-
-fn divides(a: Int, b: Int) -> Bool { a != b and b % a == 0 }
 
 test "150 numbers are varied, and each stays behind its divisors" {
   verdict = investigate(run => {
@@ -42,9 +38,8 @@ test "a chain takes only a few comparisons for each pair, however it's shuffled"
   expect count <= 4 * 1000 * 1000
 }
 
-// Each job has two steps, an even number and the next one.
 fn first_step(edit run: Run, job_count: Size) -> Int {
-  run.sorted_with("a", numbers(2 * job_count), (a, b) => a % 2 == 0 and b == a + 1)[0]
+  run.sorted_with("a", numbers(2 * job_count), is_needed_by)[0]
 }
 
 test "relying on which job goes first is reported, however many there are" {

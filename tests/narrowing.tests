@@ -1,5 +1,5 @@
 import shakeout { Options, Run, investigate, replay }
-import ./helpers { finding_in, trade }
+import ./helpers { finding_in, numbers, trade }
 
 // Flips a coin, which by convention comes up false.
 fn flip(edit run: Run, site: Str) -> Bool { run.choose(site, [false, true]) == true }
@@ -74,7 +74,7 @@ test "a site isn't blamed for just shifting another site's calls" {
 }
 
 fn digit(edit run: Run, site: Str) -> Int {
-  run.choose(site, List.filled_by(10, n => n)) else panic("there are digits")
+  run.choose(site, numbers(10)) else panic("there are digits")
 }
 
 test "two calls that are both needed are each narrowed" {

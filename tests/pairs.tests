@@ -1,11 +1,5 @@
 import shakeout { Run, Swap, Variation, investigate }
-import ./helpers { finding_in, trade }
-
-fn numbers(size: Size) -> List<Int> { List.filled_by(size, n => n) }
-
-fn comes_before(a: Int, b: Int, order: [Int]) -> Bool {
-  order.first_where(n => n == a or n == b) == a
-}
+import ./helpers { comes_before, finding_in, numbers, trade }
 
 test "a dependence on the order of two items is narrowed to exactly those" {
   a = each(0..9)

@@ -1,11 +1,7 @@
 // Sorts by comparisons that leave some pairs open, so that ties aren't transitive.
 import shakeout { Options, Run, Swap, UnusedVariation, Variation, check, investigate, replay }
-import ./helpers { finding_in, trade }
-
-fn divides(a: Int, b: Int) -> Bool { a != b and b % a == 0 }
-
-fn obeys(order: [Int], before: fn(Int, Int) -> Bool) -> Bool {
-  every at, item in order { order[..at].all(earlier => not before(item, earlier)) }
+import ./helpers {
+  Pairs, Task, Tasks, comes_before, divides, finding_in, is_linked, numbers, obeys, trade,
 }
 
 fn divisors(edit run: Run) -> List<Int> { run.sorted_with("a", [1, 2, 3, 4, 6, 12], divides) }
@@ -48,7 +44,7 @@ test "a test that asks for more is" {
 test "two tasks that a rule leaves open are named, however many others it orders" {
   seed = each(0..10)
   finding = finding_in(investigate(Options { seed }, run => {
-    comes_before(5, 9, run.sorted_with("a", List.filled_by(40, n => n), (a, b) => b == a + 20))
+    comes_before(5, 9, run.sorted_with("a", numbers(40), (a, b) => b == a + 20))
   }))
 
   expect finding.causes == ["a, call 1: 5 and 9 traded places"]
@@ -84,15 +80,6 @@ test "a comparison with a cycle loses no items" {
   }) == [0, 0, 1, 2]
 }
 
-type Task = Int where 0 <= it <= 6
-type Tasks = List<Task> where it.size <= 8
-type Pairs = List<(Task, Task)> where it.size <= 6
-
-// Each link puts its lower task first, so there's no cycle. It needn't be transitive.
-fn is_linked(a: Int, b: Int, links: Pairs) -> Bool {
-  a < b and links.any(((x, y)) => (x == a and y == b) or (x == b and y == a))
-}
-
 // Whether a schedule has each task, and obeys each link.
 fn schedules(edit run: Run, tasks: Tasks, links: Pairs) -> Bool {
   given = tasks.map(task => Int(task))
@@ -122,7 +109,7 @@ test "so does each answer of a replay" (tasks: Tasks, links: Pairs, wishes: Pair
 test "a replay is refused only if it would break the rule" (links: Pairs, wishes: Pairs) {
   pairs = wishes.filter(((a, b)) => a != b).map(((a, b)) => (Int(min(a, b)), Int(max(a, b))))
   if pairs.is_empty() { return }
-  given = List.filled_by(7, n => n)
+  given = numbers(7)
   var wished = copy given
   for (first, second) in pairs { wished.swap(first, second) }
 
@@ -145,16 +132,7 @@ test "a replay is refused only if it would break the rule" (links: Pairs, wishes
 
 // The only rule is that 30 comes before 170, so the promise is false.
 fn long_order(edit run: Run) -> List<Int> {
-  run.sorted_with(
-    "a",
-    List.filled_by(200, n => n),
-    (a, b) => a == 30 and b == 170,
-    promises_weak_order: true,
-  )
-}
-
-fn comes_before(a: Int, b: Int, order: [Int]) -> Bool {
-  order.first_where(n => n == a or n == b) == a
+  run.sorted_with("a", numbers(200), (a, b) => a == 30 and b == 170, promises_weak_order: true)
 }
 
 test "a replay can't unsort a long list" {
@@ -177,7 +155,7 @@ test "a real cause is still found after one that unsorted a long list" {
   seed = each(0..5)
   finding = finding_in(investigate(Options { seed }, run => {
     is_sorted = comes_before(30, 170, long_order(edit run))
-    (is_sorted, run.listing("b", List.filled_by(20, n => n))[0] == 7)
+    (is_sorted, run.listing("b", numbers(20))[0] == 7)
   }))
 
   expect finding.variations == [trade("b", 0, 7)]
@@ -200,17 +178,14 @@ fn two_before_zero(a: Int, b: Int) -> Bool { b == 0 and a == 2 }
 
 test "each pair is compared in a list of up to max_checked_size, which is 1,000 by default" {
   var run = Run.conventional()
-  expect obeys(run.sorted_with("a", List.filled_by(1000, n => n), two_before_zero), two_before_zero)
-  expect obeys(
-    run.sorted_with("a", List.filled_by(1200, n => n), two_before_zero, 1200),
-    two_before_zero,
-  )
+  expect obeys(run.sorted_with("a", numbers(1000), two_before_zero), two_before_zero)
+  expect obeys(run.sorted_with("a", numbers(1200), two_before_zero, 1200), two_before_zero)
 }
 
 // This relies on the rule, and also on 5 and 4 not leading. Sending 2 back to its place would put
 // it ahead of 0, which looks like a simpler cause.
 fn has_usual_start(edit run: Run) -> Bool {
-  items = List.filled_by(6, n => n)
+  items = numbers(6)
   order = run.sorted_with("a", items, (a, b) => a == 0 and b == 2, promises_weak_order: true)
   comes_before(0, 2, order) and order[..2] != [5, 4]
 }

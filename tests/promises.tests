@@ -1,10 +1,10 @@
 // What a false promise of a weak order costs the other sorts.
 import shakeout { Options, Run, check, investigate }
-import ./helpers { finding_in, sites_in }
+import ./helpers { comes_before, finding_in, numbers, sites_in }
 
 // Counts each comparison of two rows.
 fn sort_rows(edit run: Run, site: Str, size: Size, edit count: Int) -> List<Int> {
-  rows = List.filled_by(size, n => n)
+  rows = numbers(size)
   run.sorted_with(site, rows, (a, b) => {
     count += 1
     a % 2 < b % 2
@@ -30,10 +30,10 @@ test "a NaN in a sort of three doesn't slow a long sort" {
 
 // The only rule is that the first item comes before the last, so the promise is false.
 fn keeps_its_rule(edit run: Run, site: Str, size: Size) -> Bool {
-  items = List.filled_by(size, n => n)
+  items = numbers(size)
   order =
     run.sorted_with(site, items, (a, b) => a == 0 and b == size - 1, promises_weak_order: true)
-  order.first_where(n => n == 0 or n == size - 1) == 0
+  comes_before(0, size - 1, order)
 }
 
 type ShortSize = Int where 3 <= it <= 600

@@ -32,7 +32,7 @@ test "the first varied run reverses everything, and there are as many as were as
   expect seen[2] == "[4, 3, 2, 1] [4, 2, 5, 3, 1] 3 true"
 }
 
-fn answers_seen(options: Options) -> List<Text> {
+fn answers_by_run(options: Options) -> List<Text> {
   var seen = List<Text>()
   _ = investigate(options, run => {
     sorted = run.sorted_with("a", [1, 2, 3, 4, 5], (a, b) => a % 2 < b % 2)
@@ -44,12 +44,12 @@ fn answers_seen(options: Options) -> List<Text> {
 }
 
 test "every legal answer to small questions comes up" {
-  expect Set.of(answers_seen(Options { runs: 500 })).size == 2 * 6 * 3
+  expect Set.of(answers_by_run(Options { runs: 500 })).size == 2 * 6 * 3
 }
 
 test "a seed repeats its runs, and another seed makes others" {
-  expect answers_seen(Options { seed: 1 }) == answers_seen(Options { seed: 1 })
-  expect answers_seen(Options { seed: 1 }) != answers_seen(Options { seed: 2 })
+  expect answers_by_run(Options { seed: 1 }) == answers_by_run(Options { seed: 1 })
+  expect answers_by_run(Options { seed: 1 }) != answers_by_run(Options { seed: 2 })
 }
 
 test "varied identifiers fit in an i32" {

@@ -198,9 +198,9 @@ type Calls = List<Call> where it.size <= 8
 type Sites = List<Site> where it.size <= 3
 
 // `unusual_sites` are those that gave an answer that isn't conventional.
-data Played { parts: List<Bool>, unusual_sites: Set<Text> }
+data CallsMade { parts: List<Bool>, unusual_sites: Set<Text> }
 
-fn play(edit run: Run, calls: [Call]) -> Played {
+fn make_calls(edit run: Run, calls: [Call]) -> CallsMade {
   var parts = List.filled(4, true), unusual_sites = Set<Text>(), id_count = 0
   for call in calls {
     site = call.site.name
@@ -223,7 +223,7 @@ fn play(edit run: Run, calls: [Call]) -> Played {
     }
   }
 
-  Played { parts, unusual_sites }
+  CallsMade { parts, unusual_sites }
 }
 
 test "each finding reproduces by itself, and leaves the accepted sites conventional" (
@@ -233,12 +233,13 @@ test "each finding reproduces by itself, and leaves the accepted sites conventio
 ) {
   accepted = sites.map(site => "{site.name}")
   options = Options { runs: 20, seed, max_narrowing_runs: each(0, 10_000), accepted }
-  surveyed = survey(options, run => play(edit run, calls).parts)
-  expect surveyed.is_complete and surveyed.result == replay([], run => play(edit run, calls).parts)
+  surveyed = survey(options, run => make_calls(edit run, calls).parts)
+  expect surveyed.is_complete
+    and surveyed.result == replay([], run => make_calls(edit run, calls).parts)
 
   var taken = Set.of(accepted)
   for finding in surveyed.findings {
-    replayed = replay(finding.variations, run => play(edit run, calls))
+    replayed = replay(finding.variations, run => make_calls(edit run, calls))
     expect replayed.parts != surveyed.result and finding.varied == "returned {replayed.parts}"
     expect not accepted.any(site => replayed.unusual_sites.has(site))
     expect not blamed_in(finding).any(site => taken.has(site))
@@ -255,11 +256,11 @@ test "a test is steady with just the list that its survey gave" (
 ) {
   accepted = sites.map(site => "{site.name}")
   options = Options { runs: each(2, 3, 20), seed, accepted, looks_for_needless: each(true, false) }
-  surveyed = survey(options, run => play(edit run, calls).parts)
+  surveyed = survey(options, run => make_calls(edit run, calls).parts)
   expect surveyed.is_complete and Set.of(surveyed.to_accept).size == surveyed.to_accept.size
   expect check(
     Options { ..options, accepted: surveyed.to_accept },
-    run => play(edit run, calls).parts,
+    run => make_calls(edit run, calls).parts,
   ) == surveyed.result
   for name in options.accepted {
     expect surveyed.needless.has(name) != surveyed.to_accept.has(name)
@@ -275,12 +276,12 @@ test "without looking for needless names, no accepted site is varied, and the re
   options = Options { runs: 10, seed, accepted, max_findings: each(1, 20) }
   surveyed = survey(Options { ..options, looks_for_needless: false }, run => {
     for site in accepted { expect run.listing(site, [1, 2, 3]) == [1, 2, 3] }
-    play(edit run, calls).parts
+    make_calls(edit run, calls).parts
   })
 
   looking = survey(options, run => {
     for site in accepted { _ = run.listing(site, [1, 2, 3]) }
-    play(edit run, calls).parts
+    make_calls(edit run, calls).parts
   })
 
   expect surveyed.findings == looking.findings and surveyed.is_complete == looking.is_complete
