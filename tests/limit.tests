@@ -2,7 +2,7 @@
 import shakeout { Options, Run, check }
 import sim
 import tasks { StopReport }
-import ./helpers { numbers }
+import ./helpers { numbers, obeys }
 
 fn countdown(size: Size) -> List<Int> { numbers(size).reversed() }
 
@@ -26,4 +26,13 @@ test "a list over max_checked_size is refused, unless it has the promise" {
   expect sort_up_to_two([2, 1]) == [1, 2]
   expect tasks.isolated(() => sort_up_to_two([3, 2, 1])) fails StopReport { reason: :panic, .. }
   expect sort_up_to_two([3, 2, 1], promises_weak_order: true) == [1, 2, 3]
+}
+
+// No two neighbors in 0, 1, 2 and so on break this, so a fast sort would leave them as they are.
+fn two_before_zero(a: Int, b: Int) -> Bool { b == 0 and a == 2 }
+
+test "each pair is compared in a list of up to max_checked_size, which is 1,000 by default" {
+  var run = Run.conventional()
+  expect obeys(run.sorted_with("a", numbers(1000), two_before_zero), two_before_zero)
+  expect obeys(run.sorted_with("a", numbers(1200), two_before_zero, 1200), two_before_zero)
 }

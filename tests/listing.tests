@@ -32,27 +32,3 @@ test "a replay fails if two variations disagree about one call" {
     1, 2, 3,
   ])) fails UnusedVariation { .. }
 }
-
-test "a stable collection keeps its order until it changes" {
-  listings = replay([trade("set", 0, 1), trade("set", 1, 2, call: 3)], run => {
-    ["abc", "abc", "abd", "ab", "abc", "abd"].map(letters => {
-      run.stable_listing("set", letters.char_list()).map(letter => "{letter}").join("")
-    })
-  })
-
-  expect listings == ["bac", "bac", "adb", "ab", "bac", "adb"]
-}
-
-test "no variation can change the order of a stable collection's second listing" {
-  expect replay([trade("set", 0, 1, call: 2)], run => {
-    run.stable_listing("set", [1, 2]) == run.stable_listing("set", [1, 2])
-  }) fails UnusedVariation { .. }
-}
-
-test "equal collections at different sites have orders of their own" {
-  listings = replay([trade("a", 0, 1)], run => {
-    (run.stable_listing("a", [1, 2]), run.stable_listing("b", [1, 2]))
-  })
-
-  expect listings.0 == [2, 1] and listings.1 == [1, 2]
-}

@@ -1,6 +1,65 @@
-// What a false promise of a weak order costs the other sorts.
-import shakeout { Options, Run, check, investigate }
-import ./helpers { comes_before, finding_in, numbers, sites_in }
+// A false promise of a weak order is never reported, and costs the other sorts little.
+import shakeout { Options, Run, UnusedVariation, check, investigate, replay }
+import ./helpers {
+  Pairs, Tasks, comes_before, finding_in, is_linked, numbers, obeys, sites_in, trade,
+}
+
+// The only rule is that 30 comes before 170, so the promise is false.
+fn long_order(edit run: Run) -> List<Int> {
+  run.sorted_with("a", numbers(200), (a, b) => a == 30 and b == 170, promises_weak_order: true)
+}
+
+test "a replay can't unsort a long list" {
+  expect replay([trade("a", 30, 171)], long_order) fails UnusedVariation { .. }
+  expect replay([trade("a", 30, 169)], long_order)[169] == 30
+}
+
+test "a replay can't unsort a short list whose promise is false" {
+  expect replay([trade("a", 0, 2)], run => {
+    run.sorted_with("a", [0, 1, 2], (a, b) => a == 0 and b == 2, promises_weak_order: true)
+  }) fails UnusedVariation { .. }
+}
+
+test "a test that asks only for a long list's partial order isn't reported" {
+  options = Options { runs: 20, max_narrowing_runs: each(0, 10_000) }
+  expect check(options, run => comes_before(30, 170, long_order(edit run)))
+}
+
+test "a real cause is still found after one that unsorted a long list" {
+  seed = each(0..5)
+  finding = finding_in(investigate(Options { seed }, run => {
+    is_sorted = comes_before(30, 170, long_order(edit run))
+    (is_sorted, run.listing("b", numbers(20))[0] == 7)
+  }))
+
+  expect finding.variations == [trade("b", 0, 7)]
+}
+
+test "a list that was sorted is never reported for being unsorted" (
+  tasks: Tasks,
+  links: Pairs,
+  seed: Int,
+) {
+  given = tasks.map(task => Int(task)).sorted()
+  expect check(Options { runs: 20, seed }, run => {
+    order = run.sorted_with("a", given, (a, b) => is_linked(a, b, links), promises_weak_order: true)
+    obeys(order, (a, b) => is_linked(a, b, links))
+  })
+}
+
+// This relies on the rule, and also on 5 and 4 not leading. Sending 2 back to its place would put
+// it ahead of 0, which looks like a simpler cause.
+fn has_usual_start(edit run: Run) -> Bool {
+  items = numbers(6)
+  order = run.sorted_with("a", items, (a, b) => a == 0 and b == 2, promises_weak_order: true)
+  comes_before(0, 2, order) and order[..2] != [5, 4]
+}
+
+test "narrowing a real cause doesn't end at one that a false promise lets unsort a list" {
+  options = Options { runs: 1000, seed: each(0..10) }
+  finding = finding_in(investigate(options, has_usual_start))
+  expect not replay(finding.variations, has_usual_start)
+}
 
 // Counts each comparison of two rows.
 fn sort_rows(edit run: Run, site: Str, size: Size, edit count: Int) -> List<Int> {
