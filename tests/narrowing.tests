@@ -1,3 +1,4 @@
+// Narrowing a change to the sites and calls that it takes.
 import shakeout { Options, Run, investigate, replay }
 import ./helpers { finding_in, numbers, trade }
 

@@ -1,3 +1,4 @@
+// Narrowing one answer's swaps, often to two items that trade places.
 import shakeout { Run, Swap, Variation, investigate }
 import ./helpers { comes_before, finding_in, numbers, trade }
 

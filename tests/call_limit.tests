@@ -1,4 +1,4 @@
-// Tests that go on asking until they get the answer that they want.
+// The limit of calls, which ends a loop that goes on asking until it gets the answer that it wants.
 import shakeout { Options, Run, check, investigate, replay, survey }
 import ./helpers { calls_at, calls_in, finding_in, steady_in, trade }
 

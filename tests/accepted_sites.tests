@@ -1,3 +1,4 @@
+// Accepting whole sites.
 import shakeout { Finding, Options, Run, check, investigate, replay }
 import ./helpers { finding_in, later_answers, sites_in, steady_in, three_accidents, trade }
 
