@@ -97,9 +97,15 @@ test "random runs give out identifiers that are close together, and ones that ar
   expect seen.any(id => 1 < id < 100) and seen.any(id => 1_000_000 < id < 1 << 30)
 }
 
-test "check uses its options, and the defaults are the documented ones" {
-  expect Options {} == Options { runs: 100, seed: 0, max_narrowing_runs: 10_000 }
+// This reads each field, since a literal would fill in any that it left out with the same default.
+test "the defaults are the documented ones" {
+  defaults = Options {}
+  expect defaults.runs == 100 and defaults.seed == 0 and defaults.max_narrowing_runs == 10_000
+  expect defaults.accepted.is_empty() and defaults.accepted_calls.is_empty()
+  expect defaults.max_findings == 20 and defaults.looks_for_needless
+}
 
+test "check uses its options" {
   options = Options { runs: 7, seed: 3 }
   var checked = List<Int>(), investigated = List<Int>()
   _ = check(options, run => note_id(edit run, edit checked))
