@@ -3,7 +3,7 @@ import ./accepted { Accepted, Dues }
 import ./explain { Explainer }
 import ./ids { GivenId }
 import ./plan { Plan, Question }
-import ./site_call { CallCounts, SiteCall }
+import ./site_call { CallCounts, CallNumber, SiteCall }
 import ./trust { Trust }
 import ./variation { Swap, Variation }
 
@@ -77,7 +77,7 @@ pub fn Journal.record_id(edit self, site: Str, id: Int, front: Int, conventional
 pub fn Journal.record_trusted_sort(edit self, size: Size) { @trust.record_varied(size) }
 
 // Counts a call that lists a stable collection again, and so has to give the first one's answer.
-pub fn Journal.record_repeat(edit self, site: Str, first_call: Size, is_varied: Bool) {
+pub fn Journal.record_repeat(edit self, site: Str, first_call: CallNumber, is_varied: Bool) {
   call = @counts.add(site)
 
   // A site that's accepted whole can't lose an order, since it has the first listing too.

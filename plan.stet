@@ -1,7 +1,7 @@
 // A plan proposes the swaps for each answer of a run. Nothing here has to be trusted, since a Run
 // makes only the swaps that keep its answer legal.
 import random
-import ./site_call { SiteCall }
+import ./site_call { CallNumber, SiteCall }
 import ./variation { Swap, Variation, swaps_for }
 
 // Identifiers jump ahead by at most 2^30, so that they still fit in an i32 as real ones often do.
@@ -29,7 +29,7 @@ pub fn follow(variations: [Variation]) -> Plan {
   :following(Map.of(variations, each => (each.site_call(), each.swaps)))
 }
 
-pub fn Plan.propose(edit self, site: Str, call: Size, question: Question) -> List<Swap> {
+pub fn Plan.propose(edit self, site: Str, call: CallNumber, question: Question) -> List<Swap> {
   claim if (old self).is_conventional() { result.is_empty() and @is_conventional() }
 
   match edit self {

@@ -7,6 +7,7 @@ import ./order {
   has_cycle, is_in_order, is_weak_order, mend_order, overturn_only_ties, precedes, tie,
 }
 import ./plan { Question, follow }
+import ./site_call { CallNumber }
 import ./variation { Swap, with_swaps }
 
 // One run of a test. It can't be copied, since two copies would each count the same calls.
@@ -20,7 +21,7 @@ pub unique type Run {
   }
 
 // The call that first listed a stable collection, and the swaps that it made.
-type StableOrder { call: Size, swaps: List<Swap> }
+type StableOrder { call: CallNumber, swaps: List<Swap> }
 
 // A collection that was declared stable. Its items are known by a hash of how they print, since
 // their type differs from site to site, and a run remembers every collection that it has listed. If
@@ -93,7 +94,7 @@ pub fn Run.stable_listing<T: Shown>(edit self, site: Str, take items: List<T>) -
       proposed => { proposed.all(swap => swap.second < items.size) },
     )
 
-    @stable_orders[collection] = StableOrder { call: @journal.counts.at(site), swaps }
+    @stable_orders[collection] = StableOrder { call: @journal.counts.latest, swaps }
   }
 
   with_swaps(items, @stable_orders[collection].swaps)
