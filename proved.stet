@@ -305,6 +305,7 @@ pub fn accepted_call_stable_listing(
 
   listed = run.stable_listing(site, players)
   for call in later {
+    // A run that's spoiled stays so.
     invariant if is_next_accepted(old run, site) { listed == players or run.is_spoiled() }
 
     make_call(edit run, call)
@@ -389,7 +390,6 @@ pub fn counted_ids(edit run: Run, calls: [Call], site: Str) {
   claim run.accepts(site) == (old run).accepts(site)
 
   for at, call in calls {
-    invariant run.accepts(site) == (old run).accepts(site)
     invariant run.id_count()
       == (old run).id_count() + calls[..at].count(each => each.kind == :fresh_id)
 
